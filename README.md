@@ -1,0 +1,2 @@
+# differ
+A Stet package that compares two manifest records field by field.

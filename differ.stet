@@ -1,0 +1,3 @@
+// Compares two manifests field by field.
+
+pub module
