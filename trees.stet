@@ -1,0 +1,60 @@
+// A manifest of any type, as one kind of tree. Comparing and applying work on these, so they're
+// written, and proved, once for all types.
+
+import ./paths { Step, quoted }
+
+internal type Value =
+  // The count is of the `some`s around the none, which tells `some(none)` from `none` in a `T??`.
+  // An optional that has a value is just that value.
+  | absent(Size)
+  | scalar(Text)  // A number or a Bool, as it prints.
+  | text(Text)
+  | group(Shape, Parts)
+
+// A tuple is a case with no name.
+internal type Shape = list | map | set | record(Text) | case(Text)
+
+// Going by steps is what matches a list's items by position, and a map's by key.
+internal type Parts = Map<Step, Node>
+
+// A map's entry keeps its key, since the key's text in a Step isn't enough to build it again.
+internal data Node { value: Value, key: Value? = none }
+
+internal fn step_for_key(key: Value) -> Step {
+  if key is :text(text) { :key(text) } else { :other_key(key.written()) }
+}
+
+// Returns the value much as it would be written in code, so `""`, `[]` and `none` all differ.
+internal fn Value.written(self) -> Text {
+  var out = ""
+  write(self, edit out)
+  out
+}
+
+fn write(value: Value, edit out: Text) {
+  match value {
+    :absent(depth) => out.add("{"some(".repeat(depth)}none{")".repeat(depth)}")
+    :scalar(text) => out.add(text)
+    :text(text) => out.add(quoted(text))
+    :group(:list, parts) => write_parts("[", parts, "]", edit out)
+    :group(:map | :set, parts) => write_parts("\{", parts, "}", edit out)
+    :group(:record(name), parts) if parts.is_empty() => out.add("{name} \{}")
+    :group(:record(name), parts) => write_parts("{name} \{ ", parts, " }", edit out)
+    :group(:case(name), parts) if parts.is_empty() and name != "" => out.add(name)
+    :group(:case(name), parts) => write_parts("{name}(", parts, ")", edit out)
+  }
+}
+
+fn write_parts(open: Str, parts: Parts, close: Str, edit out: Text) {
+  out.add(open)
+  var separator: Str = ""
+  for step, node in parts {
+    out.add(separator)
+    separator = ", "
+    if step is :field(name) { out.add("{name}: ") }
+    if node.key is some(key) { out.add("{key.written()}: ") }
+    write(node.value, edit out)
+  }
+
+  out.add(close)
+}
