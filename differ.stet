@@ -5,8 +5,17 @@ pub module
 part comparable
 
 import type_parts { Optional }
+import ./changes
+import ./edits
 import ./paths
 import ./trees { Node, Parts, Shape, Value, step_for_key }
 
+pub type Change = changes.Change
+pub type Kind = changes.Kind
 pub type FieldPath = paths.FieldPath
 pub type Step = paths.Step
+
+// Returns every difference between two manifests. Lists are matched by position, and maps by key.
+pub fn compare<T: Comparable>(before: T, after: T) -> List<Change> {
+  edits.between(before.to_tree(), after.to_tree()).map(changes.describe)
+}

@@ -24,6 +24,14 @@ internal fn step_for_key(key: Value) -> Step {
   if key is :text(text) { :key(text) } else { :other_key(key.written()) }
 }
 
+internal fn Value.is_empty(self) -> Bool {
+  match self {
+    :text(text) => text.is_empty()
+    :group(:list | :map | :set, parts) => parts.is_empty()
+    :absent(_) | :scalar(_) | :group(:record(_) | :case(_), _) => false
+  }
+}
+
 // Returns the value much as it would be written in code, so `""`, `[]` and `none` all differ.
 internal fn Value.written(self) -> Text {
   var out = ""
