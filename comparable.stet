@@ -14,6 +14,55 @@ Int is Comparable {
   fn to_tree(self) -> Value { :scalar("{self}") }
 }
 
+i8 is Comparable {
+  fn to_tree(self) -> Value { :scalar("{self}") }
+}
+
+i16 is Comparable {
+  fn to_tree(self) -> Value { :scalar("{self}") }
+}
+
+i32 is Comparable {
+  fn to_tree(self) -> Value { :scalar("{self}") }
+}
+
+u8 is Comparable {
+  fn to_tree(self) -> Value { :scalar("{self}") }
+}
+
+u16 is Comparable {
+  fn to_tree(self) -> Value { :scalar("{self}") }
+}
+
+u32 is Comparable {
+  fn to_tree(self) -> Value { :scalar("{self}") }
+}
+
+u64 is Comparable {
+  fn to_tree(self) -> Value { :scalar("{self}") }
+}
+
+// Floats go by their text and not by `==`, so that a manifest with a NaN is the same as itself.
+F32 is Comparable {
+  fn to_tree(self) -> Value { :scalar("{self}") }
+}
+
+F64 is Comparable {
+  fn to_tree(self) -> Value { :scalar("{self}") }
+}
+
+Moment is Comparable {
+  fn to_tree(self) -> Value { :moment(self) }
+}
+
+Duration is Comparable {
+  fn to_tree(self) -> Value { :duration(self) }
+}
+
+Char is Comparable {
+  fn to_tree(self) -> Value { :text("{self}") }
+}
+
 Text is Comparable {
   fn to_tree(self) -> Value { :text(self) }
 }
@@ -34,6 +83,14 @@ List<T: Comparable> is Comparable {
   fn to_tree(self) -> Value { list_tree(self) }
 }
 
+Slice<T: Comparable> is Comparable {
+  fn to_tree(self) -> Value { list_tree(self) }
+}
+
+Array<T: Comparable, n> is Comparable {
+  fn to_tree(self) -> Value { list_tree(self) }
+}
+
 Map<K: Comparable + Key, V: Comparable> is Comparable {
   fn to_tree(self) -> Value {
     var parts = Parts()
@@ -43,6 +100,58 @@ Map<K: Comparable + Key, V: Comparable> is Comparable {
     }
 
     :group(:map, parts)
+  }
+}
+
+Set<K: Comparable + Key> is Comparable {
+  fn to_tree(self) -> Value {
+    var parts = Parts()
+    for member in self {
+      value = member.to_tree()
+      add_entry(edit parts, step_for_key(value), Node { value })
+    }
+
+    :group(:set, parts)
+  }
+}
+
+// The first of these blocks that fits is used, so a date is compared as its text and not by its
+// fields. Patchable's blocks have to be in the same order.
+
+every Decimal is Comparable {
+  fn to_tree(self) -> Value { :scalar("{self}") }
+}
+
+every FromText is Comparable {
+  fn to_tree(self) -> Value {
+    if Self.is_number { :scalar("{self}") } else { :text("{self}") }
+  }
+}
+
+every StandIn of Comparable is Comparable {
+  fn to_tree(self) -> Value { @stand_in().to_tree() }
+}
+
+every wrapper of Comparable is Comparable {
+  fn to_tree(self) -> Value {
+    var inside = Value.absent(0)
+    for part in Self { inside = self[part].to_tree() }  // A wrapper has exactly one part.
+    inside
+  }
+}
+
+every variant of Comparable is Comparable {
+  fn to_tree(self) -> Value {
+    match self {
+      for case(values) => {
+        var parts = Parts()
+        for part in case {
+          parts.put(step_for_part(part.name, part.index), Node { value: values[part].to_tree() })
+        }
+
+        :group(:case(case.name), parts)
+      }
+    }
   }
 }
 

@@ -4,7 +4,7 @@ pub module
 
 part comparable
 
-import type_parts { Optional }
+import type_parts { Array, Optional, Slice }
 import ./changes
 import ./edits
 import ./paths

@@ -8,6 +8,8 @@ internal type Value =
   // An optional that has a value is just that value.
   | absent(Size)
   | scalar(Text)  // A number or a Bool, as it prints.
+  | moment(Moment)
+  | duration(Duration)
   | text(Text)
   | group(Shape, Parts)
 
@@ -28,7 +30,8 @@ internal fn Value.is_empty(self) -> Bool {
   match self {
     :text(text) => text.is_empty()
     :group(:list | :map | :set, parts) => parts.is_empty()
-    :absent(_) | :scalar(_) | :group(:record(_) | :case(_), _) => false
+    :absent(_) | :scalar(_) | :moment(_) | :duration(_) => false
+    :group(:record(_) | :case(_), _) => false
   }
 }
 
@@ -43,6 +46,8 @@ fn write(value: Value, edit out: Text) {
   match value {
     :absent(depth) => out.add("{"some(".repeat(depth)}none{")".repeat(depth)}")
     :scalar(text) => out.add(text)
+    :moment(moment) => out.add("{moment}")
+    :duration(duration) => out.add("{duration}")
     :text(text) => out.add(quoted(text))
     :group(:list, parts) => write_parts("[", parts, "]", edit out)
     :group(:map | :set, parts) => write_parts("\{", parts, "}", edit out)
