@@ -2,11 +2,13 @@
 
 pub module
 
-part comparable
+part comparable, patchable
 
-import type_parts { Array, Optional, Slice }
+import arrays
+import type_parts { Array, Optional, Rule, Slice, Unmet }
 import ./changes
 import ./edits
+import ./failures { error_here }
 import ./paths
 import ./trees { Node, Parts, Shape, Value, step_for_key }
 
@@ -14,6 +16,8 @@ pub type Change = changes.Change
 pub type Kind = changes.Kind
 pub type FieldPath = paths.FieldPath
 pub type Step = paths.Step
+pub type ApplyError = failures.ApplyError
+pub type Reason = failures.Reason
 
 // Returns every difference between two manifests. Lists are matched by position, and maps by key.
 pub fn compare<T: Comparable>(before: T, after: T) -> List<Change> {

@@ -1,0 +1,27 @@
+// Says why changes couldn't be applied.
+
+import ./paths { FieldPath }
+
+pub type Reason =
+  | wrong_type         // The changes came from manifests of another type.
+  | gap                // A list would have a later position but not this one.
+  | broken_rule(Text)  // The value would break its type's `where` or claim, which is quoted.
+
+pub data ApplyError { path: FieldPath, reason: Reason }
+
+ApplyError is Shown {
+  fn text(self) -> Text {
+    why = match @reason {
+      :wrong_type => "the value isn't of the type that the manifest has there"
+      :gap => "the list would have a gap there"
+      :broken_rule(rule) => "the value would break a rule: {rule}"
+    }
+
+    "can't apply the changes at {@path}: {why}"
+  }
+}
+
+// The path is filled in as the error passes up through the values that hold this one.
+internal fn error_here(take reason: Reason) -> ApplyError {
+  ApplyError { path: FieldPath { steps: [] }, reason }
+}

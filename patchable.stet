@@ -1,0 +1,214 @@
+// How each kind of type is built again from a tree. It's the reverse of comparable.stet.
+
+part of differ
+
+// A type that changes can be applied to. A `data` record needs no line for this, unless it borrows,
+// which rules it out. One with private fields says
+// `pub Manifest is differ.Patchable { may build }`.
+pub trait Patchable: Comparable + Owned builds {
+  internal from_tree(value: Value) -> Self fails ApplyError uses nothing
+}
+
+Bool is Patchable {
+  fn from_tree(value: Value) -> Bool { expected(scalar(value).to_bool()) }
+}
+
+Int is Patchable {
+  fn from_tree(value: Value) -> Int { integer(value) }
+}
+
+i8 is Patchable {
+  fn from_tree(value: Value) -> i8 { expected(i8.of(integer(value))) }
+}
+
+i16 is Patchable {
+  fn from_tree(value: Value) -> i16 { expected(i16.of(integer(value))) }
+}
+
+i32 is Patchable {
+  fn from_tree(value: Value) -> i32 { expected(i32.of(integer(value))) }
+}
+
+u8 is Patchable {
+  fn from_tree(value: Value) -> u8 { expected(u8.of(integer(value))) }
+}
+
+u16 is Patchable {
+  fn from_tree(value: Value) -> u16 { expected(u16.of(integer(value))) }
+}
+
+u32 is Patchable {
+  fn from_tree(value: Value) -> u32 { expected(u32.of(integer(value))) }
+}
+
+u64 is Patchable {
+  fn from_tree(value: Value) -> u64 { expected(scalar(value).to_u64()) }
+}
+
+F32 is Patchable {
+  fn from_tree(value: Value) -> F32 {
+    scalar(value).to_f32() else F32(expected(scalar(value).bytes.to_inf_or_nan()))
+  }
+}
+
+F64 is Patchable {
+  fn from_tree(value: Value) -> F64 {
+    scalar(value).to_float() else expected(scalar(value).bytes.to_inf_or_nan())
+  }
+}
+
+Moment is Patchable {
+  fn from_tree(value: Value) -> Moment {
+    if value is :moment(moment) { moment } else { fail error_here(:wrong_type) }
+  }
+}
+
+Duration is Patchable {
+  fn from_tree(value: Value) -> Duration {
+    if value is :duration(duration) { duration } else { fail error_here(:wrong_type) }
+  }
+}
+
+Char is Patchable {
+  fn from_tree(value: Value) -> Char {
+    [only] = text(value).char_list() else fail error_here(:wrong_type)
+    only
+  }
+}
+
+Text is Patchable {
+  fn from_tree(value: Value) -> Text { text(value) }
+}
+
+Optional<T: Patchable> is Patchable {
+  fn from_tree(value: Value) -> T? {
+    :absent(depth) = value else return some(T.from_tree(value))
+    if depth == 0 { none } else { some(T.from_tree(:absent(depth - 1))) }
+  }
+}
+
+List<T: Patchable> is Patchable {
+  fn from_tree(value: Value) -> List<T> { build_list<T>(value) }
+}
+
+Array<T: Patchable, n> is Patchable {
+  fn from_tree(value: Value) -> [T; n] { expected(arrays.from_list<n, T>(build_list<T>(value))) }
+}
+
+Map<K: Patchable + Key, V: Patchable> is Patchable {
+  fn from_tree(value: Value) -> Map<K, V> {
+    var map = Map<K, V>()
+    for step, node in parts_of(value, :map) {
+      key = node.key else fail error_here(:wrong_type)
+      _ = map.put(build_at<K>(step, key), build_at<V>(step, node.value))
+    }
+
+    map
+  }
+}
+
+Set<K: Patchable + Key> is Patchable {
+  fn from_tree(value: Value) -> Set<K> {
+    var set = Set<K>()
+    for step, node in parts_of(value, :set) { set.put(build_at<K>(step, node.value)) }
+    set
+  }
+}
+
+every Decimal is Patchable {
+  fn from_tree(value: Value) -> Self { expected(Self.read(scalar(value))) }
+}
+
+every FromText is Patchable {
+  fn from_tree(value: Value) -> Self {
+    expected(Self.read_saved(if Self.is_number { scalar(value) } else { text(value) }))
+  }
+}
+
+every StandIn of Patchable is Patchable {
+  fn from_tree(value: Value) -> Self {
+    rule = if Self.rejection.is_empty() { "its type must accept it" } else { Self.rejection }
+    Self.from_stand_in(Self.As.from_tree(value)) else fail error_here(:broken_rule(rule))
+  }
+}
+
+every wrapper of Patchable is Patchable {
+  fn from_tree(value: Value) -> Self {
+    (Self { for _<F> => F.from_tree(value) }) catch Unmet(unmet) {
+      fail broken(Self.facts.rules, unmet)
+    }
+  }
+}
+
+every variant of Patchable is Patchable {
+  fn from_tree(value: Value) -> Self {
+    :group(:case(name), parts) = value else fail error_here(:wrong_type)
+    for case in Self {
+      if case.name == name and case.size == parts.size {
+        return case { for part<F> => build_part<F>(parts, step_for_part(part.name, part.index)) }
+      }
+    }
+
+    fail error_here(:wrong_type)
+  }
+}
+
+every record of Patchable is Patchable {
+  fn from_tree(value: Value) -> Self {
+    parts = parts_of(value, record_shape(Self.facts.name, Self.facts.is_tuple))
+    if parts.size != Self.facts.size { fail error_here(:wrong_type) }
+
+    (Self {
+      for part<F> => build_part<F>(parts, step_for_part(part.name, part.index))
+    }) catch Unmet(unmet) {
+      fail broken(Self.facts.rules, unmet)
+    }
+  }
+}
+
+fn build_list<T: Patchable>(value: Value) -> List<T> {
+  parts = parts_of(value, :list)
+  List.filled_by(parts.size, at => {
+    step = Step.position(at)
+    node = parts.get(step) else fail ApplyError { path: FieldPath { steps: [step] }, reason: :gap }
+    build_at<T>(step, node.value)
+  })
+}
+
+fn build_part<T: Patchable>(parts: Parts, step: Step) -> T {
+  node = parts.get(step) else fail error_here(:wrong_type)
+  build_at<T>(step, node.value)
+}
+
+fn build_at<T: Patchable>(step: Step, value: Value) -> T {
+  T.from_tree(value) catch error {
+    fail ApplyError {
+      path: FieldPath { steps: [step].list() + error.path.steps },
+      reason: error.reason,
+    }
+  }
+}
+
+fn broken(rules: [Rule], unmet: Unmet) -> ApplyError {
+  rule = rules[unmet.rule]
+  error_here(:broken_rule(rule.message else rule.source))
+}
+
+fn parts_of(value: Value, shape: Shape) -> read Parts {
+  from value
+
+  if value is :group(found, parts) and found == shape { return parts }
+  fail error_here(:wrong_type)
+}
+
+fn scalar(value: Value) -> Str {
+  if value is :scalar(written) { written } else { fail error_here(:wrong_type) }
+}
+
+fn text(value: Value) -> Str {
+  if value is :text(held) { held } else { fail error_here(:wrong_type) }
+}
+
+fn integer(value: Value) -> Int { expected(scalar(value).to_int()) }
+
+fn expected<T>(take parsed: T?) -> T { parsed else fail error_here(:wrong_type) }
