@@ -16,6 +16,7 @@ pub type Change {
   pub readonly kind: Kind,
   pub readonly before: Text?,  // The old value as text, or none if it was absent.
   pub readonly after: Text?,   // The new value as text, or none if it's absent.
+  internal found: Edit,
 }
   claim (@kind == :added) == (@before is none)
   claim (@kind == :removed) == (@before is not none and @after is none)
@@ -29,7 +30,7 @@ Change is Shown {
   }
 }
 
-internal fn describe(found: Edit) -> Change {
+internal fn describe(take found: Edit) -> Change {
   // Absent and empty are never mixed up: an empty value is always shown, and isn't called removed.
   claim if holds_nothing(found.before) { result.before is not none }
   claim if holds_nothing(found.after) { result.after is not none }
@@ -44,6 +45,7 @@ internal fn describe(found: Edit) -> Change {
     kind: kind_of(before, after),
     before: before.map(value => value.written()),
     after: after.map(value => value.written()),
+    found,
   }
 }
 

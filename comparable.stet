@@ -4,7 +4,10 @@ part of differ
 
 // A type whose values can be compared. A `data` record needs no line for this. One with private
 // fields says `pub Manifest is differ.Comparable { may read }`.
-pub trait Comparable reads { internal to_tree(self) -> Value uses nothing }
+pub trait Comparable reads {
+  internal const skips_fields: Bool = false
+  internal to_tree(self) -> Value uses nothing
+}
 
 Bool is Comparable {
   fn to_tree(self) -> Value { :scalar("{self}") }
@@ -156,6 +159,8 @@ every variant of Comparable is Comparable {
 }
 
 every record of Comparable is Comparable {
+  skips_fields = Self.facts.skipped.size > 0
+
   fn to_tree(self) -> Value {
     var parts = Parts()
     for part in Self {

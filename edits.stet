@@ -1,4 +1,4 @@
-// Finds the places where two trees differ.
+// Finds the places where two trees differ, and changes one tree into the other.
 
 import ./paths { Step }
 import ./trees { Node, Value }
@@ -59,4 +59,38 @@ fn collect(before: Node, after: Node, edit steps: List<Step>, edit edits: List<E
 
 spec fn all_differ(edits: [Edit]) -> Bool {
   every found in edits { found.before != found.after }
+}
+
+// Makes the edit at the end of `steps`, the part of its path that's below `node`. Returns false,
+// and changes nothing, unless the edit's old value is there.
+internal fn apply(found: Edit, steps: [Step], edit node: Node) -> Bool {
+  claim if result { node_at(old node, steps) == found.before }
+  claim if result { identical(node_at(node, steps), found.after) }
+  claim if not result { identical(node, old node) }
+
+  [step, ..] = steps else {
+    if node != found.before { return false }
+    node = copy found.after else panic("an edit can't take away the top of a tree")
+    return true
+  }
+
+  :group(_, parts) = edit node.value else return false
+  if steps.size > 1 {
+    edit part = parts.get(step) else return false
+    return apply(found, steps[1..], edit part)
+  }
+
+  if parts.get(step) != found.before { return false }
+  match found.after {
+    some(part) => parts[step] = copy part
+    none => parts.swap_remove(step)
+  }
+
+  true
+}
+
+spec fn node_at(node: Node, steps: [Step]) -> Node? {
+  [step, ..] = steps else return node
+  :group(_, parts) = node.value else return none
+  node_at(try parts.get(step), steps[1..])
 }

@@ -3,6 +3,7 @@
 import ./paths { FieldPath }
 
 pub type Reason =
+  | conflict           // The manifest doesn't have the change's old value there.
   | wrong_type         // The changes came from manifests of another type.
   | gap                // A list would have a later position but not this one.
   | broken_rule(Text)  // The value would break its type's `where` or claim, which is quoted.
@@ -12,6 +13,7 @@ pub data ApplyError { path: FieldPath, reason: Reason }
 ApplyError is Shown {
   fn text(self) -> Text {
     why = match @reason {
+      :conflict => "the manifest doesn't have the change's old value there"
       :wrong_type => "the value isn't of the type that the manifest has there"
       :gap => "the list would have a gap there"
       :broken_rule(rule) => "the value would break a rule: {rule}"

@@ -154,9 +154,15 @@ every variant of Patchable is Patchable {
 }
 
 every record of Patchable is Patchable {
+  const field_count: Int = size_unless_skipping(
+    Self.facts.name,
+    Self.facts.size,
+    Self.skips_fields or Self.facts.skipped.size > 0,
+  )
+
   fn from_tree(value: Value) -> Self {
     parts = parts_of(value, record_shape(Self.facts.name, Self.facts.is_tuple))
-    if parts.size != Self.facts.size { fail error_here(:wrong_type) }
+    if parts.size != field_count { fail error_here(:wrong_type) }
 
     (Self {
       for part<F> => build_part<F>(parts, step_for_part(part.name, part.index))
@@ -164,6 +170,18 @@ every record of Patchable is Patchable {
       fail broken(Self.facts.rules, unmet)
     }
   }
+}
+
+// A field that a line skips isn't in the tree, so applying changes would silently reset it. This
+// runs as the caller's program is built, and stops the build.
+fn size_unless_skipping(name: Str, size: Int, skips_fields: Bool) -> Int {
+  if skips_fields {
+    fail Refused {
+      message: "Applying changes would lose the fields that {name}'s line skips. Pass `compare` a rule that skips them instead.",
+    }
+  }
+
+  size
 }
 
 fn build_list<T: Patchable>(value: Value) -> List<T> {

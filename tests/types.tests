@@ -1,6 +1,6 @@
 // Each team has its own manifest type, so these try each kind of field that one may have.
 
-import differ { compare }
+import differ { apply, compare }
 import sorted { SortedMap }
 import time
 import ./samples { lines }
@@ -121,6 +121,10 @@ test "a difference in any kind of field is found" (a: Everything, b: Everything)
     expect found.is_empty() == (a == mixed)
     expect found.all(change => change.before != change.after)
   }
+}
+
+test "changes to any kind of field can be applied" (a: Everything, b: Everything) {
+  expect apply(a, compare(a, b)) == b
 }
 
 // Copies of `a` that each have one field from `b`, so that no difference hides behind another.
