@@ -17,6 +17,7 @@ pub type Change {
   pub readonly before: Text?,  // The old value as text, or none if it was absent.
   pub readonly after: Text?,   // The new value as text, or none if it's absent.
   internal found: Edit,
+  internal needs: List<Edit>,  // Skipped edits, which are applied with this one but not reported.
 }
   claim (@kind == :added) == (@before is none)
   claim (@kind == :removed) == (@before is not none and @after is none)
@@ -30,7 +31,7 @@ Change is Shown {
   }
 }
 
-internal fn describe(take found: Edit) -> Change {
+internal fn describe(take found: Edit, take needs: List<Edit>) -> Change {
   // Absent and empty are never mixed up: an empty value is always shown, and isn't called removed.
   claim if holds_nothing(found.before) { result.before is not none }
   claim if holds_nothing(found.after) { result.after is not none }
@@ -46,6 +47,7 @@ internal fn describe(take found: Edit) -> Change {
     before: before.map(value => value.written()),
     after: after.map(value => value.written()),
     found,
+    needs,
   }
 }
 

@@ -7,9 +7,10 @@ part comparable, patchable
 import arrays
 import type_parts { Array, Optional, Refused, Rule, Slice, Unmet }
 import ./changes
-import ./edits
+import ./edits { Edit }
 import ./failures { error_here }
 import ./paths
+import ./skipping
 import ./trees { Node, Parts, Shape, Value, step_for_key }
 
 pub type Change = changes.Change
@@ -19,21 +20,41 @@ pub type Step = paths.Step
 pub type ApplyError = failures.ApplyError
 pub type Reason = failures.Reason
 
-// Returns every difference between two manifests. Lists are matched by position, and maps by key.
-pub fn compare<T: Comparable>(before: T, after: T) -> List<Change> {
-  edits.between(before.to_tree(), after.to_tree()).map(found => changes.describe(found))
+// Returns the differences between two manifests. Lists are matched by position, and maps by key.
+//
+// `skip` is asked about each path that leads to a difference, apart from the empty one, and may be
+// asked more than once. If it returns true, nothing is reported at that path or below it.
+pub fn compare<T: Comparable>(
+  before: T,
+  after: T,
+  skip: readonly fn(FieldPath) -> Bool = skip_nothing,
+) -> List<Change> {
+  var reported = List<Change>()
+  for kept in take skipping.keep(edits.between(before.to_tree(), after.to_tree()), skip) {
+    reported.push(changes.describe(kept.found, kept.needs))
+  }
+
+  reported
 }
 
-// Returns the manifest with the changes made, in order. With all that `compare(before, after)`
-// returned, that turns `before` into `after`. It fails if a change's old value isn't there, or if
-// the result wouldn't be a valid T, which can happen when some changes are left out.
-pub fn apply<T: Patchable>(manifest: T, list: [Change]) -> T fails ApplyError {
+// The rule that `compare` uses if it isn't given one.
+pub fn skip_nothing(_path: FieldPath) -> Bool { false }
+
+// Returns the manifest with the changes made, in order. Given what `compare(before, after, skip)`
+// returned, that turns `before` into `after`, except at skipped paths. It fails if a change's old
+// value isn't there, or if the result wouldn't be a valid T, as can happen if some are left out.
+pub fn apply<T: Patchable>(manifest: T, wanted: [Change]) -> T fails ApplyError {
   var root = Node { value: manifest.to_tree() }
-  for change in list {
-    if not edits.apply(change.found, change.found.steps, edit root) {
-      fail ApplyError { path: change.path, reason: :conflict }
-    }
+  for change in wanted {
+    make_edit(change.found, edit root)
+    for needed in change.needs { make_edit(needed, edit root) }
   }
 
   T.from_tree(root.value)
+}
+
+fn make_edit(found: Edit, edit root: Node) {
+  if not edits.apply(found, found.steps, edit root) {
+    fail ApplyError { path: FieldPath { steps: found.steps }, reason: :conflict }
+  }
 }

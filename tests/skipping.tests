@@ -1,0 +1,86 @@
+import differ { ApplyError, Change, apply, compare }
+import ./samples { Layer, Manifest, lines, with_labels, with_layers }
+
+fn compare_except<T: differ.Comparable>(before: T, after: T, skipped: [Str]) -> List<Change> {
+  compare(before, after, path => skipped.any(each => each == "{path}"))
+}
+
+fn paths(changes: [Change]) -> List<Text> { changes.map(change => "{change.kind} {change.path}") }
+
+test "timestamps are skipped at any depth, and keep their old values" {
+  before = Manifest { created: 1, layers: [Layer { digest: "a", created: 1 }] }
+  after = Manifest { created: 2, layers: [Layer { digest: "b", created: 2 }] }
+  changes = compare(before, after, path => path.ends_with_field("created"))
+  expect lines(changes) == [`altered layers[0].digest: "a" -> "b"`]
+  expect apply(before, changes)
+    == Manifest { created: 1, layers: [Layer { digest: "b", created: 1 }] }
+}
+
+test "skipping a path skips all that's below it" {
+  expect compare_except(with_layers(["a"]), with_layers(["b", "c"]), ["layers"]).is_empty()
+  expect compare_except(with_layers(["a"]), with_layers([]), ["layers"]).is_empty()
+}
+
+test "the rule isn't asked about the empty path" {
+  changes = compare(
+    Manifest {},
+    Manifest { user: "a", created: 1 },
+    path => path.steps[0] != :field("user"),
+  )
+  expect paths(changes) == ["added user"]
+  expect paths(compare(1, 2, _ => true)) == ["altered ."]
+}
+
+test "a skipped label stays when the others are cleared" {
+  before = with_labels([("date", "1"), ("team", "a")])
+  changes = compare(before, with_labels([]), path => path.ends_with_key("date"))
+  expect paths(changes) == [`removed labels["team"]`]
+  expect apply(before, changes) == with_labels([("date", "1")])
+}
+
+test "losing only a skipped label is no change" {
+  changes = compare_except(with_labels([("date", "1")]), with_labels([]), [`labels["date"]`])
+  expect changes.is_empty()
+}
+
+test "a map isn't taken for an absent one because all of its labels are skipped" {
+  changes = compare_except(with_labels([("date", "1")]), Manifest {}, [`labels["date"]`])
+  expect paths(changes) == ["removed labels"]
+}
+
+test "a layer that comes or goes takes its skipped fields with it" {
+  full = Manifest { layers: [Layer { digest: "a", created: 7 }] }
+  added = compare(Manifest {}, full, path => path.ends_with_field("created"))
+  emptied = compare(full, Manifest {}, path => path.ends_with_field("created"))
+  expect paths(added) == ["added layers[0]"] and apply(Manifest {}, added) == full
+  expect paths(emptied) == ["emptied layers"] and apply(full, emptied) == Manifest {}
+}
+
+test "a layer that's added after a skipped one lands at its own position" {
+  before = with_layers(["a"])
+  changes = compare_except(before, with_layers(["a", "b", "c", "d"]), ["layers[1]", "layers[3]"])
+  expect paths(changes) == ["added layers[2]"]
+  expect apply(before, changes) == with_layers(["a", "b", "c"])
+}
+
+test "a skipped layer doesn't slide into the position of a removed one" {
+  before = with_layers(["a", "b", "c", "d"])
+  changes = compare_except(before, with_layers(["a"]), ["layers[1]", "layers[3]"])
+  expect paths(changes) == ["removed layers[2]"]
+  expect apply(before, changes) == with_layers(["a", "b"])
+}
+
+test "a skipped item isn't applied with a change to another list" {
+  short: [List<Int>; 2] = [[1], [1]]
+  long: [List<Int>; 2] = [[1, 2], [1, 2]]
+  expect apply(short, compare_except(short, long, ["[0][1]"])) == [[1], [1, 2]]
+  expect apply(long, compare_except(long, short, ["[1][1]"])) == [[1], [1, 2]]
+}
+
+data Counted { count: Int, sizes: List<Int> } where count == sizes.size
+
+test "skipping a field that a rule ties to another is refused by apply" {
+  before = Counted { count: 0, sizes: [] }
+  changes = compare_except(before, Counted { count: 1, sizes: [5] }, ["count"])
+  expect apply(before, changes) fails ApplyError { reason: :broken_rule(_), .. }
+}
