@@ -83,3 +83,21 @@ test "changes from another type are refused" {
   expect outcome(Manifest {}, compare(OtherTeam { user: none }, OtherTeam { user: 0 }))
     == "can't apply the changes at user: the value isn't of the type that the manifest has there"
 }
+
+type Tags { names: List<Text> }
+
+Tags is StandIn {
+  rejection = "must have a tag"
+
+  fn stand_in(self) -> List<Text> { copy @names }
+  fn from_stand_in(take names: List<Text>) -> Tags? {
+    if names.is_empty() { none } else { Tags { names } }
+  }
+}
+
+test "a type can refuse its changed stand-in" {
+  one = Tags { names: ["a"] }
+  expect apply(one, compare(one, Tags { names: ["b"] })) == Tags { names: ["b"] }
+  expect outcome(one, compare(one, Tags { names: [] }))
+    == "can't apply the changes at .: the value would break a rule: must have a tag"
+}
