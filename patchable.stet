@@ -116,7 +116,9 @@ Set<K: Patchable + Key> is Patchable {
 }
 
 every Decimal is Patchable {
-  fn from_tree(value: Value) -> Self { expected(Self.read(scalar(value))) }
+  fn from_tree(value: Value) -> Self {
+    Self.units(expected(decimal.read(scalar(value), Self.places)))
+  }
 }
 
 every FromText is Patchable {
