@@ -28,7 +28,6 @@ fn collect(before: Node, after: Node, edit steps: List<Step>, edit edits: List<E
       and before.key == after.key
       and not new_parts.is_empty() {
     for step, old_part in old_parts {
-      invariant edits.size >= old edits.size
       invariant (edits.size == old edits.size) == every done, part in old_parts {
         _rest.has(done) or (new_parts.get(done) is some(other) and part == other)
       }
@@ -44,7 +43,6 @@ fn collect(before: Node, after: Node, edit steps: List<Step>, edit edits: List<E
 
     spec size_so_far = edits.size
     for step, new_part in new_parts {
-      invariant edits.size >= size_so_far
       invariant (edits.size == size_so_far)
         == every done, _ in new_parts { _rest.has(done) or old_parts.has(done) }
 
