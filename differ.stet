@@ -4,7 +4,6 @@ pub module
 
 part comparable, patchable
 
-import arrays
 import decimal
 import type_parts { Array, Optional, Refused, Rule, Slice, Unmet }
 import ./changes

@@ -91,8 +91,16 @@ List<T: Patchable> is Patchable {
   fn from_tree(value: Value) -> List<T> { build_list<T>(value) }
 }
 
-Array<T: Patchable, n> is Patchable {
-  fn from_tree(value: Value) -> [T; n] { expected(arrays.from_list<n, T>(build_list<T>(value))) }
+Array<T: Patchable + Copy, n> is Patchable {
+  fn from_tree(value: Value) -> [T; n] {
+    items = build_list<T>(value)
+    if items.size != n { fail error_here(:wrong_type) }
+
+    first = items.first() else panic("changes can't be applied to an array of size 0")
+    var array = [first; n]
+    for at in 1..n { array[at] = items[at] }
+    array
+  }
 }
 
 Map<K: Patchable + Key, V: Patchable> is Patchable {
