@@ -3,6 +3,7 @@
 ## Open questions
 - **What does skipping one position in a list mean when the list grows or shrinks past it?** A list can't have a gap. So if `layers[1]` is skipped and `layers[2]` is added, applying that change adds both. If `layers[1]` is removed and `layers[2]` is skipped, it removes both. The skipped position still isn't reported, and every other one ends up as in the new manifest.
 - **Should a moved layer be reported as a move?** SPEC.md has four kinds of change and matches by position, so a swap shows as altered fields at both positions.
+- **Is a list's item or a map's value that goes from none to empty "emptied"?** Today it is, as in `emptied labels["a"]: none -> ""`, since its position or key was already there. Nothing was cleared, so "altered" may suit it better. A field that does the same is added.
 
 ## Rules that must always hold
 1. A field that's missing is never taken for one that's empty, and a field that was cleared is never reported as removed.

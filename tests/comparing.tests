@@ -81,6 +81,13 @@ test "an entry that holds none is still there" {
   expect lines(compare(Map<Text, Int?>(), unset)) == [`added ["a"]: (absent) -> none`]
 }
 
+test "an entry that goes from none to empty is emptied, since its key was already there" {
+  unset = Map<Text, Text?>.of_pairs([("a", none)])
+  empty = Map<Text, Text?>.of_pairs([("a", some(""))])
+  expect lines(compare(unset, empty)) == [`emptied ["a"]: none -> ""`]
+  expect lines(compare(empty, unset)) == [`altered ["a"]: "" -> none`]
+}
+
 test "a whole manifest can be absent" {
   layer: Layer? = Layer { digest: "a" }
   expect lines(compare(layer, none))
