@@ -1,6 +1,7 @@
 // Finds the places where two trees differ, and changes one tree into the other.
 
 import ./paths { Step }
+import ./places { has_room_at, node_at, same_outside }
 import ./trees { Node, Value }
 
 // One place where two trees differ. A side is none if its list, map or set has nothing there.
@@ -60,11 +61,14 @@ spec fn all_differ(edits: [Edit]) -> Bool {
 }
 
 // Makes the edit at the end of `steps`, the part of its path that's below `node`. Returns false,
-// and changes nothing, unless the edit's old value is there.
+// and changes nothing, unless the edit's old value is there, in a group that can hold the new one.
 internal fn apply(found: Edit, steps: [Step], edit node: Node) -> Bool {
-  claim if result { node_at(old node, steps) == found.before }
+  claim result == (node_at(old node, steps) == found.before and has_room_at(old node, steps))
   claim if result { identical(node_at(node, steps), found.after) }
+
+  // Nothing else changes.
   claim if not result { identical(node, old node) }
+  claim if result { same_outside(old node, node, steps) }
 
   [step, ..] = steps else {
     if node != found.before { return false }
@@ -85,10 +89,4 @@ internal fn apply(found: Edit, steps: [Step], edit node: Node) -> Bool {
   }
 
   true
-}
-
-spec fn node_at(node: Node, steps: [Step]) -> Node? {
-  [step, ..] = steps else return node
-  :group(_, parts) = node.value else return none
-  node_at(try parts.get(step), steps[1..])
 }

@@ -32,6 +32,14 @@ test "a change doesn't overwrite a value that it didn't see" {
   expect apply(3, compare(1, 2)) fails ApplyError { reason: :conflict, .. }
 }
 
+test "a change is refused if what held its value is gone" {
+  changes = compare(with_layers(["a"]), with_layers(["b"]))
+  expect apply(with_layers([]), changes) fails ApplyError { reason: :conflict, .. }
+
+  added = compare(with_labels([]), with_labels([("a", "1")]))
+  expect apply(Manifest {}, added) fails ApplyError { reason: :conflict, .. }
+}
+
 test "an empty value isn't taken for the absent one that a change expects" {
   changes = compare(Manifest {}, Manifest { user: "app" })
   expect apply(Manifest { user: "" }, changes) fails ApplyError { reason: :conflict, .. }
