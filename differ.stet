@@ -29,8 +29,9 @@ pub fn compare<T: Comparable>(
   after: T,
   skip: readonly fn(FieldPath) -> Bool = skip_nothing,
 ) -> List<Change> {
+  all = edits.between(Node { value: before.to_tree() }, Node { value: after.to_tree() })
   var reported = List<Change>()
-  for kept in take skipping.keep(edits.between(before.to_tree(), after.to_tree()), skip) {
+  for kept in take skipping.keep(all, skip) {
     reported.push(changes.describe(kept.found, kept.needs))
   }
 

@@ -1,26 +1,72 @@
 // Finds the places where two trees differ, and changes one tree into the other.
 
+part proofs/edits
+
 import ./paths { Step }
-import ./places { has_room_at, node_at, same_outside }
+import ./places {
+  Route, equal_below, equal_faces, face, face_at, has_room_at, node_at, one_step_further, part_at,
+  same_outside,
+}
 import ./trees { Node, Value }
 
 // One place where two trees differ. A side is none if its list, map or set has nothing there.
 internal data Edit { steps: List<Step>, before: Node?, after: Node? }
 
+// True if the trees differ at the edit's path, and its two sides are what they have there.
+internal spec fn is_difference(found: Edit, before: Node, after: Node) -> Bool {
+  identical(found.before, node_at(before, found.steps))
+    and identical(found.after, node_at(after, found.steps))
+    and found.before != found.after
+    and has_room_at(before, found.steps)
+}
+
+// The number of edits that are at this path or above it.
+internal spec fn times_covered(edits: [Edit], steps: [Step]) -> Int {
+  edits.count(found => found.steps.is_prefix_of(steps))
+}
+
+// True if each edit is a real difference, none is listed twice or is inside another, and the trees
+// don't differ anywhere else.
+internal spec fn lists_differences(edits: [Edit], before: Node, after: Node) -> Bool {
+  (every found in edits { is_difference(found, before, after) })
+    and (every path: Route { times_covered(edits, path.steps) <= 1 })
+    and every path: Route {
+      times_covered(edits, path.steps) > 0
+        or face_at(before, path.steps) == face_at(after, path.steps)
+    }
+}
+
+// True if the edit isn't of a whole group whose parts could have been compared one by one.
+internal spec fn is_smallest(found: Edit) -> Bool {
+  face(found.before) != face(found.after)
+    or (found.after is some(after) and after.value is :group(_, parts) and parts.size == 0)
+}
+
 // Lists the edits in the order of the old tree's parts, with each group's new parts last.
-internal fn between(before: Value, after: Value) -> List<Edit> {
+internal fn between(before: Node, after: Node) -> List<Edit> {
   claim result.is_empty() == (before == after)
-  claim every found in result { found.before != found.after }
+  claim lists_differences(result, before, after)
+  claim every found in result { is_smallest(found) }
 
   var steps = List<Step>(), edits = List<Edit>()
-  collect(Node { value: before }, Node { value: after }, edit steps, edit edits)
+  collect(before, after, edit steps, edit edits, proof_only(Tops { before, after }))
+  proof none_if_equal(edits, before, after)
   edits
 }
 
-fn collect(before: Node, after: Node, edit steps: List<Step>, edit edits: List<Edit>) {
-  claim edits.size >= old edits.size
-  claim (edits.size == old edits.size) == (before == after)
-  claim if all_differ(old edits) { all_differ(edits) }
+// Adds the edits at and below `steps`, where the two whole trees have `before` and `after`.
+fn collect(
+  before: Node,
+  after: Node,
+  edit steps: List<Step>,
+  edit edits: List<Edit>,
+  tops: ProofOnly<Tops>,
+) {
+  proved require tops.have(before, after, steps), tops.differ_by(edits)
+  claim steps == old steps and tops.differ_by(edits)
+  claim tops.have_added(old edits, edits, path => steps.is_prefix_of(path))
+
+  proof the_rest_agree(tops, before, after, steps)
 
   // A group that was emptied is one edit, and not one for each part that it had.
   if before.value is :group(old_shape, old_parts)
@@ -29,24 +75,28 @@ fn collect(before: Node, after: Node, edit steps: List<Step>, edit edits: List<E
       and before.key == after.key
       and not new_parts.is_empty() {
     for step, old_part in old_parts {
-      invariant (edits.size == old edits.size) == every done, part in old_parts {
-        _rest.has(done) or (new_parts.get(done) is some(other) and part == other)
-      }
+      invariant steps == old steps and tops.differ_by(edits)
+      invariant tops.have_added(old edits, edits, path => {
+        next_step(steps, path) is some(next) and old_parts.has(next) and not _rest.has(next)
+      })
 
+      proof step_down(tops, steps, step)
       steps.push(step)
       match new_parts.get(step) {
-        some(new_part) => collect(old_part, new_part, edit steps, edit edits)
+        some(new_part) => collect(old_part, new_part, edit steps, edit edits, tops)
         none => edits.push(Edit { steps, before: old_part, after: none })
       }
 
       _ = steps.pop()
     }
 
-    spec size_so_far = edits.size
     for step, new_part in new_parts {
-      invariant (edits.size == size_so_far)
-        == every done, _ in new_parts { _rest.has(done) or old_parts.has(done) }
+      invariant tops.have_added(old edits, edits, path => {
+        next_step(steps, path) is some(next)
+          and (old_parts.has(next) or (new_parts.has(next) and not _rest.has(next)))
+      })
 
+      proof step_down(tops, steps, step)
       if not old_parts.has(step) {
         edits.push(Edit { steps: steps + [step], before: none, after: new_part })
       }
@@ -54,10 +104,6 @@ fn collect(before: Node, after: Node, edit steps: List<Step>, edit edits: List<E
   } else if before != after {
     edits.push(Edit { steps, before, after })
   }
-}
-
-spec fn all_differ(edits: [Edit]) -> Bool {
-  every found in edits { found.before != found.after }
 }
 
 // Makes the edit at the end of `steps`, the part of its path that's below `node`. Returns false,

@@ -3,6 +3,9 @@
 import ./paths { Step }
 import ./trees { Node, Shape, Value }
 
+// Any path at all, for a claim about every one. Unlike a FieldPath's, its size has no limit.
+internal spec data Route { steps: List<Step> }
+
 internal spec fn part_at(node: Node?, step: Step) -> Node? {
   some(found) = node else return none
   :group(_, parts) = found.value else return none
@@ -61,5 +64,49 @@ internal proof fn other_paths_are_left(a: Node?, b: Node?, steps: [Step], other:
 
   if steps.size > 0 and other.size > 0 {
     other_paths_are_left(part_at(a, steps[0]), part_at(b, steps[0]), steps[1..], other[1..])
+  }
+}
+
+internal proof fn one_step_further(node: Node?, steps: [Step], step: Step) {
+  claim identical(node_at(node, steps + [step]), part_at(node_at(node, steps), step))
+
+  if steps.size > 0 { one_step_further(part_at(node, steps[0]), steps[1..], step) }
+}
+
+// If two trees are equal at a path, they're equal at each path below it.
+internal proof fn equal_below(a: Node?, b: Node?, steps: [Step], below: [Step]) {
+  require node_at(a, steps) == node_at(b, steps), steps.is_prefix_of(below)
+  claim node_at(a, below) == node_at(b, below) and face_at(a, below) == face_at(b, below)
+  decreases below.size
+
+  if below.size > 0 {
+    rest = if steps.size > 0 { steps[1..] } else { steps }
+    equal_below(part_at(a, below[0]), part_at(b, below[0]), rest, below[1..])
+  }
+}
+
+// Faces leave nothing out: two trees are equal if they have the same face at every path.
+internal proof fn equal_faces(a: Node, b: Node) {
+  require every path: Route { face_at(a, path.steps) == face_at(b, path.steps) }
+  claim a == b
+
+  equal_faces_from(a, b, Route { steps: [] }, a)
+}
+
+proof fn equal_faces_from(a: Node, b: Node, at: Route, here: Node) {
+  require every path: Route { face_at(a, path.steps) == face_at(b, path.steps) }
+  require identical(node_at(a, at.steps), here)
+  claim node_at(b, at.steps) is some(there) and here == there
+
+  prove face_at(a, at.steps) == face_at(b, at.steps)
+
+  if here.value is :group(_, parts) {
+    prove every step: Step { parts.get(step) == part_at(node_at(b, at.steps), step) } by {
+      next = Route { steps: at.steps + [step] }
+      one_step_further(a, at.steps, step)
+      one_step_further(b, at.steps, step)
+      prove face_at(a, next.steps) == face_at(b, next.steps)
+      if parts.get(step) is some(part) { equal_faces_from(a, b, next, part) }
+    }
   }
 }
