@@ -1,7 +1,8 @@
 // Describes an edit for the person who reads the comparison.
 
-import ./edits { Edit }
+import ./edits { Edit, Tops }
 import ./paths { FieldPath }
+import ./skipping
 import ./trees { Node, Value }
 
 pub type Kind =
@@ -31,7 +32,22 @@ Change is Shown {
   }
 }
 
-internal fn describe(take found: Edit, take needs: List<Edit>) -> Change {
+// Returns the changes between two trees, apart from those that the rule skips.
+internal fn between(
+  take before: Node,
+  take after: Node,
+  skip: readonly fn(FieldPath) -> Bool,
+) -> List<Change> {
+  spec tops = Tops { before, after }
+  var reported = List<Change>()
+  for kept in take skipping.keep(edits.between(before, after), skip, proof_only(tops)) {
+    reported.push(describe(kept.found, kept.needs))
+  }
+
+  reported
+}
+
+fn describe(take found: Edit, take needs: List<Edit>) -> Change {
   // Absent and empty are never mixed up: an empty value is always shown, and isn't called removed.
   claim if holds_nothing(found.before) { result.before is not none }
   claim if holds_nothing(found.after) { result.after is not none }

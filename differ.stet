@@ -10,7 +10,6 @@ import ./changes
 import ./edits { Edit }
 import ./failures { error_here }
 import ./paths
-import ./skipping
 import ./trees { Node, Parts, Shape, Value, step_for_key }
 
 pub type Change = changes.Change
@@ -29,13 +28,7 @@ pub fn compare<T: Comparable>(
   after: T,
   skip: readonly fn(FieldPath) -> Bool = skip_nothing,
 ) -> List<Change> {
-  all = edits.between(Node { value: before.to_tree() }, Node { value: after.to_tree() })
-  var reported = List<Change>()
-  for kept in take skipping.keep(all, skip) {
-    reported.push(changes.describe(kept.found, kept.needs))
-  }
-
-  reported
+  changes.between(Node { value: before.to_tree() }, Node { value: after.to_tree() }, skip)
 }
 
 // The rule that `compare` uses if it isn't given one.

@@ -12,12 +12,27 @@ import ./trees { Node, Value }
 // One place where two trees differ. A side is none if its list, map or set has nothing there.
 internal data Edit { steps: List<Step>, before: Node?, after: Node? }
 
+// The two whole trees that are being compared.
+internal spec data Tops { before: Node, after: Node }
+
+// True if the trees are the same at this path, leaving aside what's below it.
+internal spec fn Tops.agree_at(self, steps: [Step]) -> Bool {
+  face_at(@before, steps) == face_at(@after, steps)
+}
+
 // True if the trees differ at the edit's path, and its two sides are what they have there.
-internal spec fn is_difference(found: Edit, before: Node, after: Node) -> Bool {
-  identical(found.before, node_at(before, found.steps))
-    and identical(found.after, node_at(after, found.steps))
+internal spec fn Tops.differ_at(self, found: Edit) -> Bool {
+  identical(found.before, node_at(@before, found.steps))
+    and identical(found.after, node_at(@after, found.steps))
     and found.before != found.after
-    and has_room_at(before, found.steps)
+    and has_room_at(@before, found.steps)
+}
+
+// True if each edit is a real difference, none overlap, and the trees don't differ anywhere else.
+internal spec fn Tops.differ_by(self, edits: [Edit]) -> Bool {
+  (every found in edits { @differ_at(found) }) and never_overlap(edits) and every path: Route {
+    times_covered(edits, path.steps) > 0 or @agree_at(path.steps)
+  }
 }
 
 // The number of edits that are at this path or above it.
@@ -25,15 +40,9 @@ internal spec fn times_covered(edits: [Edit], steps: [Step]) -> Int {
   edits.count(found => found.steps.is_prefix_of(steps))
 }
 
-// True if each edit is a real difference, none is listed twice or is inside another, and the trees
-// don't differ anywhere else.
-internal spec fn lists_differences(edits: [Edit], before: Node, after: Node) -> Bool {
-  (every found in edits { is_difference(found, before, after) })
-    and (every path: Route { times_covered(edits, path.steps) <= 1 })
-    and every path: Route {
-      times_covered(edits, path.steps) > 0
-        or face_at(before, path.steps) == face_at(after, path.steps)
-    }
+// True if no edit is listed twice, or is inside another.
+internal spec fn never_overlap(edits: [Edit]) -> Bool {
+  every path: Route { times_covered(edits, path.steps) <= 1 }
 }
 
 // True if the edit isn't of a whole group whose parts could have been compared one by one.
@@ -42,15 +51,16 @@ internal spec fn is_smallest(found: Edit) -> Bool {
     or (found.after is some(after) and after.value is :group(_, parts) and parts.size == 0)
 }
 
-// Lists the edits in the order of the old tree's parts, with each group's new parts last.
-internal fn between(before: Node, after: Node) -> List<Edit> {
+// Lists the edits in the order of the old tree's parts, with each group's new parts last. It takes
+// the trees so that they're freed before the edits are described.
+internal fn between(take before: Node, take after: Node) -> List<Edit> {
   claim result.is_empty() == (before == after)
-  claim lists_differences(result, before, after)
+  claim Tops { before, after }.differ_by(result)
   claim every found in result { is_smallest(found) }
 
   var steps = List<Step>(), edits = List<Edit>()
   collect(before, after, edit steps, edit edits, proof_only(Tops { before, after }))
-  proof none_if_equal(edits, before, after)
+  proof none_if_equal(edits, Tops { before, after })
   edits
 }
 
@@ -62,8 +72,8 @@ fn collect(
   edit edits: List<Edit>,
   tops: ProofOnly<Tops>,
 ) {
-  proved require tops.have(before, after, steps), tops.differ_by(edits)
-  claim steps == old steps and tops.differ_by(edits)
+  proved require tops.have(before, after, steps), tops.differ_at_each(edits)
+  claim steps == old steps and tops.differ_at_each(edits)
   claim tops.have_added(old edits, edits, path => steps.is_prefix_of(path))
 
   proof the_rest_agree(tops, before, after, steps)
@@ -75,7 +85,7 @@ fn collect(
       and before.key == after.key
       and not new_parts.is_empty() {
     for step, old_part in old_parts {
-      invariant steps == old steps and tops.differ_by(edits)
+      invariant steps == old steps and tops.differ_at_each(edits)
       invariant tops.have_added(old edits, edits, path => {
         next_step(steps, path) is some(next) and old_parts.has(next) and not _rest.has(next)
       })

@@ -2,26 +2,19 @@
 
 part of edits
 
-// The two whole trees that are being compared.
-spec data Tops { before: Node, after: Node }
-
 spec fn Tops.have(self, before: Node, after: Node, steps: [Step]) -> Bool {
   identical(node_at(@before, steps), before)
     and identical(node_at(@after, steps), after)
     and has_room_at(@before, steps)
 }
 
-spec fn Tops.differ_by(self, edits: [Edit]) -> Bool {
-  every found in edits { is_difference(found, @before, @after) and is_smallest(found) }
-}
-
-spec fn Tops.agree_at(self, steps: [Step]) -> Bool {
-  face_at(@before, steps) == face_at(@after, steps)
+spec fn Tops.differ_at_each(self, edits: [Edit]) -> Bool {
+  every found in edits { @differ_at(found) and is_smallest(found) }
 }
 
 // True if each path that's been visited is covered by one more edit than it was earlier, or by no
 // more if the trees agree there. The other paths are covered as they were.
-spec fn Tops.have_added(
+internal spec fn Tops.have_added(
   self,
   earlier: [Edit],
   edits: [Edit],
@@ -38,11 +31,11 @@ spec fn Tops.have_added(
 }
 
 // The step that a path takes after `steps`, if it goes below there.
-spec fn next_step(steps: [Step], path: [Step]) -> Step? {
+internal spec fn next_step(steps: [Step], path: [Step]) -> Step? {
   if steps.is_prefix_of(path) and steps.size < path.size { path[steps.size] } else { none }
 }
 
-proof fn step_down(tops: Tops, steps: [Step], step: Step) {
+internal proof fn step_down(tops: Tops, steps: [Step], step: Step) {
   claim identical(node_at(tops.before, steps + [step]), part_at(node_at(tops.before, steps), step))
   claim identical(node_at(tops.after, steps + [step]), part_at(node_at(tops.after, steps), step))
   claim every path: Route {
@@ -53,7 +46,7 @@ proof fn step_down(tops: Tops, steps: [Step], step: Step) {
 }
 
 // The paths that `collect` doesn't visit are below equal nodes, or below a part that neither has.
-proof fn the_rest_agree(tops: Tops, before: Node, after: Node, steps: [Step]) {
+internal proof fn the_rest_agree(tops: Tops, before: Node, after: Node, steps: [Step]) {
   require tops.have(before, after, steps)
   claim every path: Route {
     if before == after and steps.is_prefix_of(path.steps) { tops.agree_at(path.steps) }
@@ -75,13 +68,13 @@ proof fn the_rest_agree(tops: Tops, before: Node, after: Node, steps: [Step]) {
   }
 }
 
-proof fn none_if_equal(edits: [Edit], before: Node, after: Node) {
-  require lists_differences(edits, before, after)
-  claim edits.is_empty() == (before == after)
+proof fn none_if_equal(edits: [Edit], tops: Tops) {
+  require tops.differ_by(edits)
+  claim edits.is_empty() == (tops.before == tops.after)
 
   if edits.is_empty() {
-    equal_faces(before, after)
-  } else if before == after {
-    equal_below(before, after, [], edits[0].steps)
+    equal_faces(tops.before, tops.after)
+  } else if tops.before == tops.after {
+    equal_below(tops.before, tops.after, [], edits[0].steps)
   }
 }
