@@ -1,8 +1,9 @@
 // Describes an edit for the person who reads the comparison.
 
-import ./edits { Edit, Tops }
-import ./paths { FieldPath }
-import ./skipping
+import ./edits { Tops }
+import ./paths { FieldPath, Step }
+import ./places { Route, equal_below, face_at, node_at }
+import ./skipping { Kept, is_hidden, lists_unskipped }
 import ./trees { Node, Value }
 
 pub type Kind =
@@ -17,9 +18,17 @@ pub type Change {
   pub readonly kind: Kind,
   pub readonly before: Text?,  // The old value as text, or none if it was absent.
   pub readonly after: Text?,   // The new value as text, or none if it's absent.
-  internal found: Edit,
-  internal needs: List<Edit>,  // Skipped edits, which are applied with this one but not reported.
+  // What it describes, and the skipped edits that are applied with it.
+  internal readonly kept: Kept,
 }
+  claim @path.steps == @kept.found.steps
+  claim (@before is none) == is_absent(@kept.found.before, @path.steps)
+  claim (@after is none) == is_absent(@kept.found.after, @path.steps)
+  claim if @before is some(text) and @kept.found.before is some(node) {
+    text == node.value.written()
+  }
+  claim if @after is some(text) and @kept.found.after is some(node) { text == node.value.written() }
+  claim (@kind == :emptied) == (@before is not none and holds_nothing(@kept.found.after))
   claim (@kind == :added) == (@before is none)
   claim (@kind == :removed) == (@before is not none and @after is none)
 
@@ -32,27 +41,63 @@ Change is Shown {
   }
 }
 
+// True if these are all of the trees' differences that the rule doesn't skip, each described once.
+internal spec fn reports(
+  changes: [Change],
+  tops: Tops,
+  skip: readonly fn(FieldPath) -> Bool,
+) -> Bool {
+  lists_unskipped(changes.map(change => change.kept), tops, skip)
+}
+
 // Returns the changes between two trees, apart from those that the rule skips.
 internal fn between(
   take before: Node,
   take after: Node,
   skip: readonly fn(FieldPath) -> Bool,
 ) -> List<Change> {
+  claim reports(result, Tops { before, after }, skip)
+  claim if before == after { result.is_empty() }
+
+  // Nothing is reported at or below a skipped path.
+  claim every change in result { not is_hidden(change.path.steps, skip) }
+
+  // Wherever the trees differ, that's reported or skipped, either there or further up.
+  claim every path: Route {
+    face_at(before, path.steps) == face_at(after, path.steps)
+      or is_hidden(path.steps, skip)
+      or any change in result { change.path.steps.is_prefix_of(path.steps) }
+  }
+
+  // A value that's in the new manifest, even if it's empty, is never said to be removed.
+  claim every change in result {
+    if change.kind == :removed and node_at(after, change.path.steps) is some(node) {
+      node.value is :absent(0)
+    }
+  }
+
   spec tops = Tops { before, after }
   var reported = List<Change>()
   for kept in take skipping.keep(edits.between(before, after), skip, proof_only(tops)) {
-    reported.push(describe(kept.found, kept.needs))
+    reported.push(describe(kept))
+  }
+
+  proof if reported.size > 0 and tops.before == tops.after {
+    equal_below(tops.before, tops.after, [], reported[0].kept.found.steps)
   }
 
   reported
 }
 
-fn describe(take found: Edit, take needs: List<Edit>) -> Change {
-  // Absent and empty are never mixed up: an empty value is always shown, and isn't called removed.
-  claim if holds_nothing(found.before) { result.before is not none }
-  claim if holds_nothing(found.after) { result.after is not none }
-  claim (result.kind == :emptied) == (result.before is not none and holds_nothing(found.after))
+fn describe(take kept: Kept) -> Change {
+  claim identical(result.kept, kept)
 
+  // Absent and empty are never mixed up: an empty value is always shown, and isn't called removed.
+  claim if holds_nothing(kept.found.before) { result.before is not none }
+  claim if holds_nothing(kept.found.after) { result.after is not none }
+  claim (result.kind == :emptied) == (result.before is not none and holds_nothing(kept.found.after))
+
+  found = kept.found
   is_field = found.steps.last() is none | some(:field(_))
   before = present(found.before, is_field)
   after = present(found.after, is_field)
@@ -62,8 +107,7 @@ fn describe(take found: Edit, take needs: List<Edit>) -> Change {
     kind: kind_of(before, after),
     before: before.map(value => value.written()),
     after: after.map(value => value.written()),
-    found,
-    needs,
+    kept,
   }
 }
 
@@ -87,4 +131,10 @@ spec fn holds_nothing(node: Node?) -> Bool {
     :group(shape, parts) => shape is :list | :map | :set and parts.size == 0
     else => false
   }
+}
+
+// True if there's nothing at the path, or it leads to a field or a whole manifest that's none.
+spec fn is_absent(node: Node?, steps: [Step]) -> Bool {
+  some(found) = node else return true
+  found.value is :absent(0) and (steps.size == 0 or steps[steps.size - 1] is :field(_))
 }

@@ -7,7 +7,7 @@ part comparable, patchable
 import decimal
 import type_parts { Array, Optional, Refused, Rule, Slice, Unmet }
 import ./changes
-import ./edits { Edit }
+import ./edits { Edit, Tops }
 import ./failures { error_here }
 import ./paths
 import ./trees { Node, Parts, Shape, Value, step_for_key }
@@ -28,7 +28,9 @@ pub fn compare<T: Comparable>(
   after: T,
   skip: readonly fn(FieldPath) -> Bool = skip_nothing,
 ) -> List<Change> {
-  changes.between(Node { value: before.to_tree() }, Node { value: after.to_tree() }, skip)
+  claim changes.reports(result, Tops { before: top_of(before), after: top_of(after) }, skip)
+
+  changes.between(top_of(before), top_of(after), skip)
 }
 
 // The rule that `compare` uses if it isn't given one.
@@ -38,14 +40,16 @@ pub fn skip_nothing(_path: FieldPath) -> Bool { false }
 // returned, that turns `before` into `after`, except at skipped paths. It fails if a change's old
 // value isn't there, or if the result wouldn't be a valid T, as can happen if some are left out.
 pub fn apply<T: Patchable>(manifest: T, wanted: [Change]) -> T fails ApplyError {
-  var root = Node { value: manifest.to_tree() }
+  var root = top_of(manifest)
   for change in wanted {
-    make_edit(change.found, edit root)
-    for needed in change.needs { make_edit(needed, edit root) }
+    make_edit(change.kept.found, edit root)
+    for needed in change.kept.needs { make_edit(needed, edit root) }
   }
 
   T.from_tree(root.value)
 }
+
+fn top_of<T: Comparable>(manifest: T) -> Node { Node { value: manifest.to_tree() } }
 
 fn make_edit(found: Edit, edit root: Node) {
   if not edits.apply(found, found.steps, edit root) {
