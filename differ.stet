@@ -7,8 +7,9 @@ part comparable, patchable
 import decimal
 import type_parts { Array, Optional, Refused, Rule, Slice, Unmet }
 import ./changes
-import ./edits { Edit, Tops }
+import ./edits { Tops }
 import ./failures { error_here }
+import ./patching
 import ./paths
 import ./trees { Node, Parts, Shape, Value, step_for_key }
 
@@ -40,19 +41,17 @@ pub fn skip_nothing(_path: FieldPath) -> Bool { false }
 // returned, that turns `before` into `after`, except at skipped paths. It fails if a change's old
 // value isn't there, or if the result wouldn't be a valid T, as can happen if some are left out.
 pub fn apply<T: Patchable>(manifest: T, wanted: [Change]) -> T fails ApplyError {
-  var root = top_of(manifest)
-  for change in wanted {
-    make_edit(change.kept.found, edit root)
-    for needed in change.kept.needs { make_edit(needed, edit root) }
+  // It builds the result from the patched tree, and only fails if patching or building does.
+  claim if patching.apply(top_of(manifest), wanted) fails _ { fails }
+  claim if patching.apply(top_of(manifest), wanted) returns patched {
+    if T.from_tree(patched.value) returns built { succeeds and identical(result, built) }
   }
 
-  T.from_tree(root.value)
+  claim if patching.apply(top_of(manifest), wanted) returns patched {
+    if T.from_tree(patched.value) fails _ { fails }
+  }
+
+  T.from_tree(patching.apply(top_of(manifest), wanted).value)
 }
 
 fn top_of<T: Comparable>(manifest: T) -> Node { Node { value: manifest.to_tree() } }
-
-fn make_edit(found: Edit, edit root: Node) {
-  if not edits.apply(found, found.steps, edit root) {
-    fail ApplyError { path: FieldPath { steps: found.steps }, reason: :conflict }
-  }
-}
