@@ -110,3 +110,10 @@ proof fn equal_faces_from(a: Node, b: Node, at: Route, here: Node) {
     }
   }
 }
+
+internal proof fn in_two_legs(node: Node?, first: [Step], whole: [Step]) {
+  require first.is_prefix_of(whole)
+  claim identical(node_at(node, whole), node_at(node_at(node, first), whole[first.size..]))
+
+  if first.size > 0 { in_two_legs(part_at(node, first[0]), first[1..], whole[1..]) }
+}

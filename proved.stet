@@ -1,0 +1,59 @@
+// What comparing two trees and then applying the changes comes to. No program calls this.
+
+part proofs/proved
+
+import ./changes
+import ./edits { Edit, Tops, times_covered }
+import ./failures { ApplyError }
+import ./patching { are_made, edits_of, fits }
+import ./paths { FieldPath, Step }
+import ./places { Route, are_apart, equal_faces, face_at, in_two_legs, node_at, one_step_further }
+import ./skipping {
+  Kept, edits_in, is_hidden, is_reported, is_unskipped_difference, lists_unskipped,
+}
+import ./trees { Node }
+
+// A rule that always gives the same answer for a path acts as some set of paths, so `skipped`
+// stands for any such rule.
+internal fn round_trip(before: Node, after: Node, skipped: Set<FieldPath>) -> Node
+    fails ApplyError {
+  spec tops = Tops { before, after }
+
+  // A comparison's own changes are never refused, and give the new tree if nothing is skipped.
+  claim succeeds
+  claim if succeeds and skipped.is_empty() { result == after }
+
+  // Every path that isn't skipped ends up as it is in the new tree.
+  claim every path: Route {
+    if succeeds and not is_hidden(path.steps, asked => skipped.has(asked)) {
+      face_at(result, path.steps) == face_at(after, path.steps)
+    }
+  }
+
+  // A skipped value is left exactly as it was.
+  claim every path: Route {
+    if succeeds
+        and is_hidden(path.steps, asked => skipped.has(asked))
+        and keeps_its_place(path.steps, tops) {
+      identical(node_at(result, path.steps), node_at(before, path.steps))
+    }
+  }
+
+  found = changes.between(before, after, asked => skipped.has(asked))
+  spec kept = found.map(change => change.kept)
+  proof all_differ(kept, tops, skipped)
+  patched = patching.apply(before, found)
+  proof unskipped_paths_are_new(kept, tops, skipped, patched)
+  proof skipped_values_stay(kept, tops, skipped)
+  proof if skipped.is_empty() { equal_faces(patched, after) }
+  patched
+}
+
+// True if what holds the value neither came nor went. A label or a field may be in just one of the
+// trees, but a position has to be in both, since a list can't have a gap.
+spec fn keeps_its_place(steps: [Step], tops: Tops) -> Bool {
+  in_old = node_at(tops.before, steps) is not none
+  in_new = node_at(tops.after, steps) is not none
+  (every size in 0..steps.size { tops.agree_at(steps[..size]) })
+    and if steps.last() is some(:position(_)) { in_old and in_new } else { in_old or in_new }
+}
