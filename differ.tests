@@ -97,4 +97,7 @@ test "a tree of another type is refused" {
   expect refusal((1, 2), (1, 2, 3)) == :wrong_type
   expect refusal(Layer { digest: "a" }, Marker {}) == :wrong_type
   expect refusal(Source.scratch, Kind.added) == :wrong_type
+  expect refusal(Source.scratch, "scratch") == :wrong_type
+  expect refusal(Moment.epoch(), 1s) == :wrong_type
+  expect refusal(1s, Moment.epoch()) == :wrong_type
 }
