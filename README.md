@@ -53,9 +53,28 @@ pub Manifest is differ.Patchable { may build }
 A record that borrows, or that has `skip` in one of those lines, can be compared but not given to `apply`.
 
 ## What's proved
-Both manifests are first read into one kind of tree, whatever their type. These are proved of the trees:
-- Before any skipping, two trees have no differences exactly when they're equal, whatever order their maps are in. So a tree has none with itself, and an absent value always differs from an empty one. Each difference has two sides that aren't equal.
-- A change never shows an empty value as absent. It's called added exactly when it shows no old value, removed when it shows an old value and no new one, and emptied when it shows an old value and the new one is empty.
-- Applying one difference either finds its old value at its path and puts its new one there, or changes nothing.
+Both manifests are first read into one kind of tree, whatever their type, and `apply` builds its result from such a tree. All that happens in between is proved, for trees of any shape and size. The numbers are those of the rules in NOTES.md.
+- **Absent isn't empty (1).** A change shows the old and the new value at its path. It shows one as absent exactly when nothing is there, or when it's a field or a whole manifest that's none. It's called added exactly when it shows no old value, removed when it shows an old value and no new one, and emptied when it shows an old value and the new one is empty.
+- **No difference is missed (2).** Wherever the trees differ, there's a change at that path or above it, unless it's skipped. Each change is a real difference, and none is listed twice or is inside another. A record, list, map or set is only reported whole if it came, went or was emptied, and a variant if it changed case.
+- **Equal trees have no changes (3, 4),** whatever order their maps are in.
+- **Nothing is reported at or below a skipped path (5).**
+- **Applying a comparison's changes to the old tree gives the new one (6),** and none of them is refused as a conflict. With skipping, every path that isn't skipped ends up as in the new tree. A skipped value is left exactly as it was, unless what holds it came or went, or it's at a position that only one of the lists has.
+- **Changes that don't overlap can be applied to any tree that has their old values,** in any order, and are refused by any other. Each new value is then at its path, and nothing else has changed.
 
-The rest is only tested: reading a manifest into a tree and building it again, that every difference is listed with the right path, the values' text, skipping, and that applying all the changes gives the new manifest. The tests use generated manifests, a comparison that's written by hand for one type, and manifests with 100,000 layers and as many labels. A type's own rules are checked on every call of `apply`.
+The main claims are on `Change` and `between` in changes.stet, `apply` in patching.stet, and `round_trip` in proved.stet.
+
+**Where the proofs stop.**
+- They're about calls that return, and don't rule out a panic. NOTES.md has the two that are known.
+- They cover a skip rule that depends only on its path, and not one that reads the clock, say.
+- `compare` and `apply` are proved to do the above with the manifests' trees, but only for this project's own manifest types. Their code is the same for every type.
+
+**Checked on every call.** `apply` tests its result against the type's own `where` and claims, and refuses a list with a gap.
+
+**Only tested.**
+- Reading a manifest into a tree, and building it again. That includes matching lists by position and maps by key, so rule 4 depends on it, as do the others for a whole manifest.
+- How values and paths are written as text, the order of the changes, and an error's path and reason.
+- That an emptied list, map or set is a single change if none of its items is skipped.
+- That skipping a position never leaves a list with a gap.
+- Applying one comparison's changes after another's.
+
+The tests use generated manifests with every kind of field, and two hand-written models. The one in tests/nested.tests has lists, maps and sets inside one another, skips random paths, and gives each change's whole line, their order, and the result of `apply`. The scripts in test/ run manifests with 100,000 layers and as many labels, and check that two keys with the same text cause a panic. They also check that a program isn't built if its skip rule changes state, if it gives `apply` a type whose line skips a field, or if it compares a Url.

@@ -54,7 +54,6 @@ internal fn apply(take tree: Node, wanted: [Change]) -> Node fails ApplyError {
     make_edit(change.kept.found, edit root, proof_only(Progress { start, done, all }))
     for index, needed in change.kept.needs {
       spec so_far = done + [change.kept.found] + change.kept.needs[..index]
-
       make_edit(needed, edit root, proof_only(Progress { start, done: so_far, all }))
     }
   }
