@@ -128,6 +128,11 @@ fn split_around_skips(
   claim tops.differ_by(result)
   claim every found in result { spares_skipped(found, skip) }
 
+  // Usually nothing is emptied, and moving every edit to a new list would slow a large comparison.
+  if not all.any(whole => whole.after?.value is some(:group(_, parts)) and parts.is_empty()) {
+    return all
+  }
+
   var split = List<Edit>()
   split.reserve(all.size)
   for at, whole in take all {
