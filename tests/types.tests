@@ -85,6 +85,19 @@ test "times and amounts are written as they print" {
     == `altered .: "2027-01-07" -> "2027-01-08"`
 }
 
+type Gigabytes = Decimal(3)
+
+Gigabytes is Shown {
+  fn text(self) -> Text { "{@units / 1000} GB" }
+}
+
+test "an amount that prints rounded is compared and applied exactly" {
+  before = Gigabytes.units(5001)
+  after = Gigabytes.units(5999)
+  expect changes(before, after) == "altered .: 5.001 -> 5.999"
+  expect apply(before, compare(before, after)) == after
+}
+
 test "floats differ unless they're equal or both NaN" (a: F64, b: F64, c: F32, d: F32) {
   expect compare(a, b).is_empty() == (a == b or (a.is_nan() and b.is_nan()))
   expect compare(c, d).is_empty() == (c == d or (c.is_nan() and d.is_nan()))
