@@ -21,6 +21,7 @@
 - A variant that changes case is one change. Within one case, its values are compared as fields.
 - A set's members are matched by value. Bytes are a list like any other, so each byte that differs is a change.
 - Text is shown in quotes, with escapes for characters that aren't safe to print.
+- A Decimal is compared and shown by all of its digits, however its type prints.
 - All NaNs count as the same, and so do 0.0 and -0.0. `apply` returns the ordinary NaN and 0.0 for them, even in a field that didn't change.
 - A FromText type is compared as its text, and a StandIn type as its stand-in. If that makes two keys of one map or set the same, the call panics.
 - `apply` may return a map's or a set's entries in another order.

@@ -121,8 +121,9 @@ Set<K: Comparable + Key> is Comparable {
 // The first of these blocks that fits is used, so a date is compared as its text and not by its
 // fields. Patchable's blocks have to be in the same order.
 
+// This goes by the digits, since a Decimal's type may print itself rounded, or with a unit.
 every Decimal is Comparable {
-  fn to_tree(self) -> Value { :scalar("{self}") }
+  fn to_tree(self) -> Value { :scalar(decimal.text(@units, Self.places)) }
 }
 
 every FromText is Comparable {
