@@ -127,6 +127,20 @@ test "private fields are compared if the type lends them" {
     == `altered name: "a" -> "b"`
 }
 
+// Its JSON has an empty list for an entry point that's missing.
+data Config { entry_point: List<Text>? }
+
+Config is StandIn {
+  fn stand_in(self) -> List<Text> { @entry_point else [] }
+  fn from_stand_in(take words: List<Text>) -> Config? { Config { entry_point: words } }
+}
+
+test "a record is compared by its fields, even if formats write it as something else" {
+  missing = Config { entry_point: none }
+  expect changes(missing, Config { entry_point: some([]) }) == "added entry_point: (absent) -> []"
+  expect apply(missing, []) == missing
+}
+
 test "a difference in any kind of field is found" (a: Everything, b: Everything) {
   expect compare(a, a).is_empty()
   for mixed in mixes(a, b) {
