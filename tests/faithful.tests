@@ -1,6 +1,7 @@
-// A type may choose how it prints, and leave things out. None of that may hide a difference.
+// A type may choose how it prints and how formats write it, and leave things out of either. None of
+// that may hide a difference.
 
-import differ { Patchable, apply, compare }
+import differ { Comparable, Patchable, apply, compare }
 
 // What has to hold for any two values of a type, going only by the language's own `==`.
 fn check<T: Patchable + Equal>(before: T, after: T) {
@@ -69,4 +70,35 @@ test "how a type prints makes no difference" (a: Masked, b: Masked) {
   check_as_keys_too(a.5, b.5)
   check_as_keys_too(a.6, b.6)
   check_as_keys_too(a.7, b.7)
+}
+
+// Each of these has parts that the package can see, and a stand-in that keeps none of them.
+data Image { user: Text?, layers: List<Layer> }
+type Lent { user: Text? }
+type Command = missing | words(List<Text>)
+
+Lent is Comparable { may read }
+Lent is Patchable { may build }
+
+Image is StandIn {
+  fn stand_in(self) -> Bool { true }
+  fn from_stand_in(take _: Bool) -> Image? { Image { user: none, layers: [] } }
+}
+
+Lent is StandIn {
+  fn stand_in(self) -> Bool { true }
+  fn from_stand_in(take _: Bool) -> Lent? { Lent { user: none } }
+}
+
+Command is StandIn {
+  fn stand_in(self) -> Bool { true }
+  fn from_stand_in(take _: Bool) -> Command? { Command.missing }
+}
+
+type Lossy = (Image, Lent, Command)
+
+test "how formats write a record or a variant makes no difference" (a: Lossy, b: Lossy) {
+  check_as_keys_too(a.0, b.0)
+  check_as_keys_too(a.1, b.1)
+  check_as_keys_too(a.2, b.2)
 }
