@@ -23,7 +23,8 @@
 - Text is shown in quotes, with escapes for characters that aren't safe to print.
 - A Decimal is compared and shown by all of its digits, however its type prints.
 - All NaNs count as the same, and so do 0.0 and -0.0. `apply` returns the ordinary NaN and 0.0 for them, even in a field that didn't change.
-- A FromText type is compared as its text, and a StandIn type as its stand-in. If that makes two keys of one map or set the same, the call panics.
+- A FromText type is compared as its text, even if it's a record.
+- If two keys of one map or set read the same, the call panics. That takes a text or a stand-in that leaves something out, or a line that skips a field.
 - `apply` may return a map's or a set's entries in another order.
 - `apply` panics on a type that has a fixed-size array of size 0, like `[Int; 0]`. Empty Lists are fine.
 - Only changes that `compare` returned can be applied. They can't be read back from their text.

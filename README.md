@@ -52,6 +52,8 @@ pub Manifest is differ.Patchable { may build }
 ```
 A record that borrows, or that has `skip` in one of those lines, can be compared but not given to `apply`.
 
+A stand-in is only used for a distinct or refined type, or a record that keeps its fields private. **Whatever it leaves out isn't compared, and is lost by `apply`,** so lend the fields if they matter. A variant, or a record whose fields can all be read, is compared part by part even if it has a stand-in. If those fields are `readonly`, `apply` needs both of the lines above.
+
 ## What's proved
 Both manifests are first read into one kind of tree, whatever their type, and `apply` builds its result from such a tree. All that happens in between is proved, for trees of any shape and size. The numbers are those of the rules in NOTES.md.
 - **Absent isn't empty (1).** A change shows the old and the new value at its path. It shows one as absent exactly when nothing is there, or when it's a field or a whole manifest that's none. It's called added exactly when it shows no old value, removed when it shows an old value and no new one, and emptied when it shows an old value and the new one is empty.
@@ -77,4 +79,4 @@ The main claims are on `Change` and `between` in changes.stet, `apply` in patchi
 - That skipping a position never leaves a list with a gap.
 - Applying one comparison's changes after another's.
 
-The tests use generated manifests with every kind of field, and two hand-written models. The one in tests/nested.tests has lists, maps and sets inside one another, skips random paths, and gives each change's whole line, their order, and the result of `apply`. The scripts in test/ run manifests with 100,000 layers and as many labels, and check that two keys with the same text cause a panic. They also check that a program isn't built if its skip rule changes state, if it gives `apply` a type whose line skips a field, or if it compares a Url.
+The tests use generated manifests with every kind of field, and two hand-written models. The one in tests/nested.tests has lists, maps and sets inside one another, skips random paths, and gives each change's whole line, their order, and the result of `apply`. The scripts in test/ run manifests with 100,000 layers and as many labels, and check that two keys with the same text cause a panic. They also check that a program isn't built if its skip rule changes state, if it gives `apply` a type whose line skips a field or that's only half lent, or if it compares a Url.

@@ -6,6 +6,7 @@ part of differ
 // fields says `pub Manifest is differ.Comparable { may read }`.
 pub trait Comparable reads {
   internal const skips_fields: Bool = false
+  internal const is_read_as_stand_in: Bool = false
   internal to_tree(self) -> Value uses nothing
 }
 
@@ -132,18 +133,6 @@ every FromText is Comparable {
   }
 }
 
-every StandIn of Comparable is Comparable {
-  fn to_tree(self) -> Value { @stand_in().to_tree() }
-}
-
-every wrapper of Comparable is Comparable {
-  fn to_tree(self) -> Value {
-    var inside = Value.absent(0)
-    for part in Self { inside = self[part].to_tree() }  // A wrapper has exactly one part.
-    inside
-  }
-}
-
 every variant of Comparable is Comparable {
   fn to_tree(self) -> Value {
     match self {
@@ -169,6 +158,22 @@ every record of Comparable is Comparable {
     }
 
     :group(record_shape(Self.facts.name, Self.facts.is_tuple), parts)
+  }
+}
+
+// A stand-in may leave things out, so it's only used where there are no cases or fields to see. It
+// does come before a wrapper, so that a distinct type can say how to compare what it holds.
+every StandIn of Comparable is Comparable {
+  is_read_as_stand_in = true
+
+  fn to_tree(self) -> Value { @stand_in().to_tree() }
+}
+
+every wrapper of Comparable is Comparable {
+  fn to_tree(self) -> Value {
+    var inside = Value.absent(0)
+    for part in Self { inside = self[part].to_tree() }  // A wrapper has exactly one part.
+    inside
   }
 }
 

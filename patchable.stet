@@ -135,21 +135,6 @@ every FromText is Patchable {
   }
 }
 
-every StandIn of Patchable is Patchable {
-  fn from_tree(value: Value) -> Self {
-    rule = if Self.rejection.is_empty() { "its type must accept it" } else { Self.rejection }
-    Self.from_stand_in(Self.As.from_tree(value)) else fail error_here(:broken_rule(rule))
-  }
-}
-
-every wrapper of Patchable is Patchable {
-  fn from_tree(value: Value) -> Self {
-    (Self { for _<F> => F.from_tree(value) }) catch Unmet(unmet) {
-      fail broken(Self.facts.rules, unmet)
-    }
-  }
-}
-
 every variant of Patchable is Patchable {
   fn from_tree(value: Value) -> Self {
     :group(:case(name), parts) = value else fail error_here(:wrong_type)
@@ -164,15 +149,16 @@ every variant of Patchable is Patchable {
 }
 
 every record of Patchable is Patchable {
-  const field_count: Int = size_unless_skipping(
+  const build_check: () = refuse_unless_rebuildable(
     Self.facts.name,
-    Self.facts.size,
-    Self.skips_fields or Self.facts.skipped.size > 0,
+    skips_fields: Self.skips_fields or Self.facts.skipped.size > 0,
+    is_half_lent: Self.is_read_as_stand_in,
   )
 
   fn from_tree(value: Value) -> Self {
+    _ = build_check
     parts = parts_of(value, record_shape(Self.facts.name, Self.facts.is_tuple))
-    if parts.size != field_count { fail error_here(:wrong_type) }
+    if parts.size != Self.facts.size { fail error_here(:wrong_type) }
 
     (Self {
       for part<F> => build_part<F>(parts, step_for_part(part.name, part.index))
@@ -182,16 +168,41 @@ every record of Patchable is Patchable {
   }
 }
 
-// A field that a line skips isn't in the tree, so applying changes would silently reset it. This
-// runs as the caller's program is built, and stops the build.
-fn size_unless_skipping(name: Str, size: Int, skips_fields: Bool) -> Int {
+every StandIn of Patchable is Patchable {
+  const build_check: () =
+    refuse_unless_rebuildable(Self.facts.name, is_half_lent: not Self.is_read_as_stand_in)
+
+  fn from_tree(value: Value) -> Self {
+    _ = build_check
+    rule = if Self.rejection.is_empty() { "its type must accept it" } else { Self.rejection }
+    Self.from_stand_in(Self.As.from_tree(value)) else fail error_here(:broken_rule(rule))
+  }
+}
+
+every wrapper of Patchable is Patchable {
+  fn from_tree(value: Value) -> Self {
+    (Self { for _<F> => F.from_tree(value) }) catch Unmet(unmet) {
+      fail broken(Self.facts.rules, unmet)
+    }
+  }
+}
+
+// Stops the caller's build if a type can't be built from the tree that it's read into. It runs then
+// because it's called for a constant, which `from_tree` has to mention.
+fn refuse_unless_rebuildable(name: Str, skips_fields: Bool = false, is_half_lent: Bool = false) {
+  // A field that a line skips isn't in the tree, so applying changes would silently reset it.
   if skips_fields {
     fail Refused {
       message: "Applying changes would lose the fields that {name}'s line skips. Pass `compare` a rule that skips them instead.",
     }
   }
 
-  size
+  // It would be read by its fields and built from its stand-in, or the other way round.
+  if is_half_lent {
+    fail Refused {
+      message: "Applying changes needs to both read and build {name}'s fields, or else neither, and use its stand-in. Give it `is differ.Comparable \{ may read }` and `is differ.Patchable \{ may build }`.",
+    }
+  }
 }
 
 fn build_list<T: Patchable>(value: Value) -> List<T> {

@@ -43,6 +43,22 @@ refused "$(image '' 'skip cache')" '_ = differ.apply(Image {}, [])' "$lost"
 refused "$(image 'skip cache' 'skip cache')" '_ = differ.apply(Map<Text, List<Image?>>(), [])' \
   "$lost"
 
+# A type can't be read by its fields and built from its stand-in, or the other way round.
+tags() {
+  printf 'pub type Tags { %s count: Int = 0 }\n%s\n%s\n' "$1" "$2" "$3"
+  printf 'pub Tags is StandIn {\n  fn stand_in(self) -> Int { @count }\n'
+  printf '  fn from_stand_in(take count: Int) -> Tags? { Tags { count } }\n}\n'
+}
+reads='pub Tags is differ.Comparable { may read }'
+builds='pub Tags is differ.Patchable { may build }'
+half="Applying changes needs to both read and build Tags's fields"
+accepted "$(tags '' '' '')" '_ = differ.apply(Tags {}, [])'
+accepted "$(tags 'pub readonly' "$reads" "$builds")" '_ = differ.apply(Tags {}, [])'
+accepted "$(tags 'pub readonly' '' '')" '_ = differ.compare(Tags {}, Tags {})'
+refused "$(tags 'pub readonly' '' '')" '_ = differ.apply(Tags {}, [])' "$half"
+refused "$(tags '' "$reads" '')" '_ = differ.apply(Tags {}, [])' "$half"
+refused "$(tags '' '' "$builds")" '_ = differ.apply(Tags {}, [])' "$half"
+
 # A skip rule may look at things, but can't change a variable, a provider or a file.
 counter='port Counter {
   peek() readonly -> Int

@@ -141,6 +141,22 @@ test "a record is compared by its fields, even if formats write it as something 
   expect apply(missing, []) == missing
 }
 
+type Homepage = distinct Url
+
+Homepage is StandIn {
+  fn stand_in(self) -> Text { copy Str(@value) }
+  fn from_stand_in(take text: Text) -> Homepage? {
+    Homepage(try Url.inside("https://example.com/", text))
+  }
+}
+
+test "a distinct type's stand-in says how to compare what otherwise couldn't be" {
+  before = Homepage("https://example.com/a")
+  after = Homepage("https://example.com/b")
+  expect changes(before, after) == `altered .: "https://example.com/a" -> "https://example.com/b"`
+  expect apply(before, compare(before, after)) == after
+}
+
 test "a difference in any kind of field is found" (a: Everything, b: Everything) {
   expect compare(a, a).is_empty()
   for mixed in mixes(a, b) {
