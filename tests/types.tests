@@ -1,7 +1,8 @@
 // Each team has its own manifest type, so these try each kind of field that one may have.
 
+import bitset { BitSet }
 import differ { apply, compare }
-import sorted { SortedMap }
+import sorted { SortedMap, SortedSet }
 import time
 import ./samples { lines }
 
@@ -58,6 +59,12 @@ test "a set's members are matched by value" {
   expect changes(Set.of([80, 443]), Set.of([443, 22]))
     == "removed [80]: 80 -> (absent); added [22]: (absent) -> 22"
   expect changes(Set.of([80]), Set<Int>()) == "emptied .: \{80} -> \{}"
+}
+
+test "a sorted set's or a bit set's members are matched by value too" {
+  expect changes(SortedSet.of([80, 443]), SortedSet.of([22, 80, 443]))
+    == "added [22]: (absent) -> 22"
+  expect changes(BitSet.of([3]), BitSet.of([1, 3])) == "added [1]: (absent) -> 1"
 }
 
 test "a map's key may be a record" {
