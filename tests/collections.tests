@@ -1,0 +1,51 @@
+// Which kind of set or map a manifest uses makes no difference to its changes. The built-in ones
+// are checked against the models, so they serve as the model here.
+
+import bitset { BitSet }
+import differ { Patchable, apply, compare }
+import sorted { SortedMap, SortedSet }
+import ./samples { lines }
+
+// There are few members, so that two sets often share some.
+type Member = Int where 0 <= it <= 9
+
+// Returns the changes' lines, and then those for what still differs once they're applied.
+fn outcome<T: Patchable>(before: T, after: T, skipped: [Member]) -> (List<Text>, List<Text>) {
+  changes = compare(before, after, path => skipped.any(member => "{path}" == "[{spread(member)}]"))
+  (lines(changes), lines(compare(apply(before, changes), after)).sorted())
+}
+
+// Puts the members in several of a bit set's words.
+fn spread(member: Member) -> Size { member * 30 }
+
+fn in_order(members: Set<Member>) -> List<Size> { members.map(member => spread(member)).sorted() }
+
+test "every kind of set gives the same changes" (
+  a: Set<Member>,
+  b: Set<Member>,
+  skipped: Set<Member>,
+) {
+  (olds, news, skips) = (in_order(a), in_order(b), skipped.keys())
+  expected = outcome(Set.of(olds), Set.of(news), skips)
+  expect outcome(SortedSet.of(olds), SortedSet.of(news), skips) == expected
+  expect outcome(BitSet.of(olds), BitSet.of(news), skips) == expected
+}
+
+fn maps(entries: Map<Member, Bool>) -> (Map<Size, Bool>, SortedMap<Size, Bool>) {
+  var plain = Map<Size, Bool>(), in_key_order = SortedMap<Size, Bool>.new()
+  for member in entries.keys().sorted() {
+    plain[spread(member)] = entries[member]
+    _ = in_key_order.put(spread(member), entries[member])
+  }
+
+  (plain, in_key_order)
+}
+
+test "every kind of map gives the same changes" (
+  a: Map<Member, Bool>,
+  b: Map<Member, Bool>,
+  skipped: Set<Member>,
+) {
+  (olds, news, skips) = (maps(a), maps(b), skipped.keys())
+  expect outcome(olds.1, news.1, skips) == outcome(olds.0, news.0, skips)
+}
