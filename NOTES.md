@@ -19,7 +19,7 @@
 - An empty list, map or set that gains items has one change for each of them.
 - A list's item, a tuple's part or a map's value that becomes none is altered to `none`, since its position or key is still there.
 - A variant that changes case is one change. Within one case, its values are compared as fields.
-- A set's members are matched by value. Bytes are a list like any other, so each byte that differs is a change.
+- A set's members are matched by value, in a SortedSet or a BitSet too. A Deque's or a Heap's items are matched by their position in it. Bytes are a list like any other, so each byte that differs is a change.
 - Text is shown in quotes, with escapes for characters that aren't safe to print.
 - A Decimal is compared and shown by all of its digits, however its type prints.
 - All NaNs count as the same, and so do 0.0 and -0.0. `apply` returns the ordinary NaN and 0.0 for them, even in a field that didn't change.

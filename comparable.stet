@@ -119,6 +119,16 @@ Set<K: Comparable + Key> is Comparable {
   }
 }
 
+// These two would otherwise be read as their stand-ins, which are lists, and matched by position.
+
+SortedSet<K: Comparable + Key + Ordered + Copy + Owned> is Comparable {
+  fn to_tree(self) -> Value { Set.of(@keys()).to_tree() }
+}
+
+BitSet is Comparable {
+  fn to_tree(self) -> Value { Set.of(@list()).to_tree() }
+}
+
 // The first of these blocks that fits is used, so a date is compared as its text and not by its
 // fields. Patchable's blocks have to be in the same order.
 

@@ -4,7 +4,9 @@ pub module
 
 part comparable, patchable
 
+import bitset { BitSet }
 import decimal
+import sorted { SortedSet }
 import type_parts { Array, Optional, Refused, Rule, Slice, Unmet }
 import ./changes
 import ./edits { Tops }

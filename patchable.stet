@@ -123,6 +123,14 @@ Set<K: Patchable + Key> is Patchable {
   }
 }
 
+SortedSet<K: Patchable + Key + Ordered + Copy> is Patchable {
+  fn from_tree(value: Value) -> SortedSet<K> { SortedSet.of(Set<K>.from_tree(value).keys()) }
+}
+
+BitSet is Patchable {
+  fn from_tree(value: Value) -> BitSet { BitSet.of(Set<Size>.from_tree(value).keys()) }
+}
+
 every Decimal is Patchable {
   fn from_tree(value: Value) -> Self {
     Self.units(expected(decimal.read(scalar(value), Self.places)))
