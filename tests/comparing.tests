@@ -81,11 +81,17 @@ test "an entry that holds none is still there" {
   expect lines(compare(Map<Text, Int?>(), unset)) == [`added ["a"]: (absent) -> none`]
 }
 
-test "an entry that goes from none to empty is emptied, since its key was already there" {
+test "an entry that goes from none to empty isn't called emptied, since nothing was cleared" {
   unset = Map<Text, Text?>.of_pairs([("a", none)])
   empty = Map<Text, Text?>.of_pairs([("a", some(""))])
-  expect lines(compare(unset, empty)) == [`emptied ["a"]: none -> ""`]
+  expect lines(compare(unset, empty)) == [`altered ["a"]: none -> ""`]
   expect lines(compare(empty, unset)) == [`altered ["a"]: "" -> none`]
+}
+
+test "a platform's entry point that was missing isn't said to be cleared" {
+  missing = Map<Text, List<Text>?>.of_pairs([("arm", none)])
+  empty = Map<Text, List<Text>?>.of_pairs([("arm", some([]))])
+  expect lines(compare(missing, empty)) == [`altered ["arm"]: none -> []`]
 }
 
 test "a whole manifest can be absent" {
