@@ -76,6 +76,13 @@ internal fn between(
     }
   }
 
+  // A value that was missing from the old manifest, in any way, is never said to be emptied.
+  claim every change in result {
+    if change.kind == :emptied {
+      node_at(before, change.path.steps) is some(node) and node.value is not :absent(_)
+    }
+  }
+
   spec tops = Tops { before, after }
   var reported = List<Change>()
   for kept in take skipping.keep(edits.between(before, after), skip, proof_only(tops)) {
