@@ -3,7 +3,6 @@
 ## Open questions
 - **What does skipping one position in a list mean when the list grows or shrinks past it?** A list can't have a gap. So if `layers[1]` is skipped and `layers[2]` is added, applying that change adds both. If `layers[1]` is removed and `layers[2]` is skipped, it removes both. The skipped position still isn't reported, and every other one ends up as in the new manifest.
 - **Should a moved layer be reported as a move?** SPEC.md has four kinds of change and matches by position, so a swap shows as altered fields at both positions.
-- **Is a list's item or a map's value that goes from none to empty "emptied"?** Today it is, as in `emptied labels["a"]: none -> ""`, since its position or key was already there. Nothing was cleared, so "altered" may suit it better. A field that does the same is added.
 
 ## Rules that must always hold
 1. A field that's missing is never taken for one that's empty, and a field that was cleared is never reported as removed.
@@ -17,7 +16,7 @@
 - Changes come in the order of the record's fields and of a list's positions. In a map or a set they follow the old one's order, and new keys come last.
 - A list, map or set that's emptied is one change. If one of its own items is skipped, the others are each reported as removed instead.
 - An empty list, map or set that gains items has one change for each of them.
-- A list's item, a tuple's part or a map's value that becomes none is altered to `none`, since its position or key is still there.
+- A list's item, a tuple's part or a map's value that becomes none is altered to `none`, since its position or key is still there. One that was none is altered too, even if it's now empty.
 - A variant that changes case is one change. Within one case, its values are compared as fields.
 - A set's members are matched by value, in a SortedSet or a BitSet too. A Deque's or a Heap's items are matched by their position in it. Bytes are a list like any other, so each byte that differs is a change.
 - Text is shown in quotes, with escapes for characters that aren't safe to print.

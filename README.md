@@ -33,7 +33,7 @@ demo/main.stet is a longer example. Build it with `stet build demo/main.stet -o 
 |-|-|
 | `:added` | was absent and is now present, even if it's empty |
 | `:removed` | was present, even if it was empty, and is now absent |
-| `:emptied` | is a text, list, map or set that's still present, and now holds nothing |
+| `:emptied` | is a text, list, map or set that held something, and is still present but holds nothing |
 | `:altered` | differs in any other way |
 
 A path prints as `layers[2].digest` or `labels["team"]`, and its `steps` are there to match on.
@@ -56,7 +56,7 @@ A stand-in is only used for a distinct or refined type, or a record that keeps i
 
 ## What's proved
 Both manifests are first read into one kind of tree, whatever their type, and `apply` builds its result from such a tree. All that happens in between is proved, for trees of any shape and size. The numbers are those of the rules in NOTES.md.
-- **Absent isn't empty (1).** A change shows the old and the new value at its path. It shows one as absent exactly when nothing is there, or when it's a field or a whole manifest that's none. It's called added exactly when it shows no old value, removed when it shows an old value and no new one, and emptied when it shows an old value and the new one is empty.
+- **Absent isn't empty (1).** A change shows the old and the new value at its path. It shows one as absent exactly when nothing is there, or when it's a field or a whole manifest that's none. It's called added exactly when it shows no old value, removed when it shows an old value and no new one, and emptied when there was an old value that wasn't none, and the new one is empty.
 - **No difference is missed (2).** Wherever the trees differ, there's a change at that path or above it, unless it's skipped. Each change is a real difference, and none is listed twice or is inside another. A record, list, map or set is only reported whole if it came, went or was emptied, and a variant if it changed case.
 - **Equal trees have no changes (3, 4),** whatever order their maps are in.
 - **Nothing is reported at or below a skipped path (5).**

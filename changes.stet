@@ -9,7 +9,7 @@ import ./trees { Node, Value }
 pub type Kind =
   | added    // It was absent, and is now present, even if it's empty.
   | removed  // It was present, even if it was empty, and is now absent.
-  | emptied  // It's a text, list, map or set that's still present, and now holds nothing.
+  | emptied  // It's a text, list, map or set that held something, and now holds nothing.
   | altered  // It's present on both sides, and differs in any other way.
 
 // One difference between two manifests.
@@ -28,7 +28,8 @@ pub type Change {
     text == node.value.written()
   }
   claim if @after is some(text) and @kept.found.after is some(node) { text == node.value.written() }
-  claim (@kind == :emptied) == (@before is not none and holds_nothing(@kept.found.after))
+  claim (@kind == :emptied)
+    == (has_a_value(@kept.found.before) and holds_nothing(@kept.found.after))
   claim (@kind == :added) == (@before is none)
   claim (@kind == :removed) == (@before is not none and @after is none)
 
@@ -102,7 +103,8 @@ fn describe(take kept: Kept) -> Change {
   // Absent and empty are never mixed up: an empty value is always shown, and isn't called removed.
   claim if holds_nothing(kept.found.before) { result.before is not none }
   claim if holds_nothing(kept.found.after) { result.after is not none }
-  claim (result.kind == :emptied) == (result.before is not none and holds_nothing(kept.found.after))
+  claim (result.kind == :emptied)
+    == (has_a_value(kept.found.before) and holds_nothing(kept.found.after))
 
   found = kept.found
   is_field = found.steps.last() is none | some(:field(_))
@@ -126,10 +128,12 @@ fn present(node: Node?, is_field: Bool) -> read Value? {
 }
 
 fn kind_of(before: read Value?, after: read Value?) -> Kind {
-  if before is none { return :added }
-  value = after else return :removed
-  if value.is_empty() { :emptied } else { :altered }
+  old_value = before else return :added
+  new_value = after else return :removed
+  if new_value.is_empty() and old_value is not :absent(_) { :emptied } else { :altered }
 }
+
+spec fn has_a_value(node: Node?) -> Bool { node is some(found) and found.value is not :absent(_) }
 
 spec fn holds_nothing(node: Node?) -> Bool {
   some(found) = node else return false

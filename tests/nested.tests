@@ -120,7 +120,7 @@ fn expected_lines(before: View, after: View, path: Str, skipped: Set<Text>) -> L
   if is_field and after is :unset { return [line("removed", path, before.shown(), "(absent)")] }
 
   (:holder(_, olds), :holder(_, news)) = (before, after) else {
-    is_cleared = after is :word("") or (after is :holder(_, parts) and parts.is_empty())
+    is_cleared = before is :word(_) and after is :word("")
     return [
       line(if is_cleared { "emptied" } else { "altered" }, path, before.shown(), after.shown()),
     ]
