@@ -92,6 +92,12 @@ test "changes from another type are refused" {
     == "can't apply the changes at user: the value isn't of the type that the manifest has there"
 }
 
+test "a new label isn't taken for a new member of a set" {
+  changes = compare(Map<Text, Text>(), Map<Text, Text>.of_pairs([("team", "web")]))
+  expect outcome(Set<Text>(), changes)
+    == `can't apply the changes at ["team"]: the value isn't of the type that the manifest has there`
+}
+
 type Tags { names: List<Text> }
 
 Tags is StandIn {
