@@ -2,7 +2,7 @@
 // are checked against the models, so they serve as the model here.
 
 import bitset { BitSet }
-import differ { Patchable, apply, compare }
+import differ { Change, Patchable, apply, compare }
 import sorted { SortedMap, SortedSet }
 import ./samples { lines }
 
@@ -48,4 +48,30 @@ test "every kind of map gives the same changes" (
 ) {
   (olds, news, skips) = (maps(a), maps(b), skipped.keys())
   expect outcome(olds.1, news.1, skips) == outcome(olds.0, news.0, skips)
+}
+
+// Changes from another type may be refused. If they aren't, the result has to show just those.
+fn check_foreign<T: Patchable>(empty: T, changes: [Change]) {
+  patched = apply(empty, changes) catch _ { return }
+  expect compare(empty, patched).map(change => change.path) == changes.map(change => change.path)
+}
+
+type Cents = Decimal(2)
+
+test "apply never puts an item anywhere but at its change's path" (entries: Map<Member, Member>) {
+  numbers = entries.values()
+  from_each_kind = [
+    compare([], numbers),
+    compare(Set(), Set.of(numbers)),
+    compare(Map(), entries),
+    compare(Map(), Map.of(numbers, number => (number, number))),
+  ]
+
+  for changes in from_each_kind {
+    check_foreign(List<Int>(), changes)
+    check_foreign(Set<Int>(), changes)
+    check_foreign(Set<Cents>(), changes)
+    check_foreign(Map<Int, Int>(), changes)
+    check_foreign(Map<Cents, Int>(), changes)
+  }
 }
