@@ -108,7 +108,7 @@ Map<K: Patchable + Key, V: Patchable> is Patchable {
     var map = Map<K, V>()
     for step, node in parts_of(value, :map) {
       key = node.key else fail error_here(:wrong_type)
-      _ = map.put(build_at<K>(step, key), build_at<V>(step, node.value))
+      _ = map.put(build_key<K>(step, key), build_at<V>(step, node.value))
     }
 
     map
@@ -118,7 +118,7 @@ Map<K: Patchable + Key, V: Patchable> is Patchable {
 Set<K: Patchable + Key> is Patchable {
   fn from_tree(value: Value) -> Set<K> {
     var set = Set<K>()
-    for step, node in parts_of(value, :set) { set.put(build_at<K>(step, node.value)) }
+    for step, node in parts_of(value, :set) { set.put(build_key<K>(step, node.value)) }
     set
   }
 }
@@ -225,6 +225,16 @@ fn build_list<T: Patchable>(value: Value) -> List<T> {
 fn build_part<T: Patchable>(parts: Parts, step: Step) -> T {
   node = parts.get(step) else fail error_here(:wrong_type)
   build_at<T>(step, node.value)
+}
+
+// A change from another type could name one key and build another, which might replace an entry.
+fn build_key<K: Patchable>(step: Step, value: Value) -> K {
+  key = build_at<K>(step, value)
+  if step_for_key(key.to_tree()) != step {
+    fail ApplyError { path: FieldPath { steps: [step] }, reason: :wrong_type }
+  }
+
+  key
 }
 
 fn build_at<T: Patchable>(step: Step, value: Value) -> T {
