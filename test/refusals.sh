@@ -59,6 +59,16 @@ refused "$(tags 'pub readonly' '' '')" '_ = differ.apply(Tags {}, [])' "$half"
 refused "$(tags '' "$reads" '')" '_ = differ.apply(Tags {}, [])' "$half"
 refused "$(tags '' '' "$builds")" '_ = differ.apply(Tags {}, [])' "$half"
 
+# An array of size 0 can't be built from a tree, whatever it holds and wherever it is.
+padded() {
+  printf 'data Padded { padding: %s }' "$1"
+}
+no_items="Changes can't be applied to a type that has an array of size 0."
+accepted "$(padded '[Int; 1]')" '_ = differ.apply(Padded { padding: [0] }, [])'
+accepted "$(padded '[Int; 0]')" '_ = differ.compare(Padded { padding: [] }, Padded { padding: [] })'
+refused "$(padded '[Int; 0]')" '_ = differ.apply(Padded { padding: [] }, [])' "$no_items"
+refused "$(padded 'List<[Text; 0]?>')" '_ = differ.apply(Padded { padding: [] }, [])' "$no_items"
+
 # A skip rule may look at things, but can't change a variable, a provider or a file.
 counter='port Counter {
   peek() readonly -> Int
