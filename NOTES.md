@@ -25,5 +25,4 @@
 - A FromText type is compared as its text, even if it's a record.
 - If two keys of one map or set read the same, the call panics. That takes a text or a stand-in that leaves something out, or a line that skips a field.
 - `apply` may return a map's or a set's entries in another order.
-- `apply` panics on a type that has a fixed-size array of size 0, like `[Int; 0]`. Empty Lists are fine.
 - Only changes that `compare` returned can be applied. They can't be read back from their text.

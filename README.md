@@ -50,7 +50,7 @@ A record with private fields has to lend them, as does one that skips a field fo
 pub Manifest is differ.Comparable { may read }
 pub Manifest is differ.Patchable { may build }
 ```
-A record that borrows, or that has `skip` in one of those lines, can be compared but not given to `apply`.
+A record can be compared, but not given to `apply`, if it borrows a Str or a slice, has `skip` in one of those lines, or has a fixed-size array of size 0.
 
 A stand-in is only used for a distinct or refined type, or a record that keeps its fields private. **Whatever it leaves out isn't compared, and is lost by `apply`,** so lend the fields if they matter. A variant, or a record whose fields can all be read, is compared part by part even if it has a stand-in. If those fields are `readonly`, `apply` needs both of the lines above.
 
@@ -66,7 +66,7 @@ Both manifests are first read into one kind of tree, whatever their type, and `a
 The main claims are on `Change` and `between` in changes.stet, `apply` in patching.stet, and `round_trip` in proved.stet.
 
 **Where the proofs stop.**
-- They're about calls that return, and don't rule out a panic. NOTES.md has the two that are known.
+- They're about calls that return, and don't rule out a panic. NOTES.md has the one that's known.
 - They cover a skip rule that depends only on its path, and not one that reads the clock, say.
 - `compare` and `apply` are proved to do the above with the manifests' trees, but only for this project's own manifest types. Their code is the same for every type.
 
@@ -79,4 +79,4 @@ The main claims are on `Change` and `between` in changes.stet, `apply` in patchi
 - That skipping a position never leaves a list with a gap.
 - Applying one comparison's changes after another's.
 
-The tests use generated manifests with every kind of field, and two hand-written models. The one in tests/nested.tests has lists, maps and sets inside one another, skips random paths, and gives each change's whole line, their order, and the result of `apply`. The scripts in test/ run manifests with 100,000 layers and as many labels, and check that two keys with the same text cause a panic. They also check that a program isn't built if its skip rule changes state, if it gives `apply` a type whose line skips a field or that's only half lent, or if it compares a Url.
+The tests use generated manifests with every kind of field, and two hand-written models. The one in tests/nested.tests has lists, maps and sets inside one another, skips random paths, and gives each change's whole line, their order, and the result of `apply`. The scripts in test/ run manifests with 100,000 layers and as many labels, and check that two keys with the same text cause a panic. They also check that a program isn't built if its skip rule changes state, if it gives `apply` a type whose line skips a field or that's only half lent or has an array of size 0, or if it compares a Url.

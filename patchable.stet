@@ -6,6 +6,8 @@ part of differ
 // which rules it out. One with private fields says
 // `pub Manifest is differ.Patchable { may build }`.
 pub trait Patchable: Comparable + Owned builds {
+  // Only an array gives this. It's here because a line can't have a constant of its own.
+  internal const size_check: () = ()
   internal from_tree(value: Value) -> Self fails ApplyError uses nothing
 }
 
@@ -92,11 +94,14 @@ List<T: Patchable> is Patchable {
 }
 
 Array<T: Patchable + Copy, n> is Patchable {
+  size_check = refuse_empty_array(n)
+
   fn from_tree(value: Value) -> [T; n] {
+    _ = Self.size_check
     items = build_list<T>(value)
     if items.size != n { fail error_here(:wrong_type) }
 
-    first = items.first() else panic("changes can't be applied to an array of size 0")
+    first = items.first() else panic("size_check refuses an array of size 0")
     var array = [first; n]
     for at in 1..n { array[at] = items[at] }
     array
@@ -209,6 +214,15 @@ fn refuse_unless_rebuildable(name: Str, skips_fields: Bool = false, is_half_lent
   if is_half_lent {
     fail Refused {
       message: "Applying changes needs to both read and build {name}'s fields, or else neither, and use its stand-in. Give it `is differ.Comparable \{ may read }` and `is differ.Patchable \{ may build }`.",
+    }
+  }
+}
+
+// An array is built by repeating its first item, so this stops the build if there can't be one.
+fn refuse_empty_array(size: Int) {
+  if size == 0 {
+    fail Refused {
+      message: "Changes can't be applied to a type that has an array of size 0. Use a List instead.",
     }
   }
 }
