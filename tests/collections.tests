@@ -9,10 +9,16 @@ import ./samples { lines }
 // There are few members, so that two sets often share some.
 type Member = Int where 0 <= it <= 9
 
-// Returns the changes' lines, and then those for what still differs once they're applied.
-fn outcome<T: Patchable>(before: T, after: T, skipped: [Member]) -> (List<Text>, List<Text>) {
+// Returns the changes' lines, and then a line for each entry that applying them leaves, in any
+// order.
+fn outcome<T: Patchable>(
+  empty: T,
+  before: T,
+  after: T,
+  skipped: [Member],
+) -> (List<Text>, List<Text>) {
   changes = compare(before, after, path => skipped.any(member => "{path}" == "[{spread(member)}]"))
-  (lines(changes), lines(compare(apply(before, changes), after)).sorted())
+  (lines(changes), lines(compare(empty, apply(before, changes))).sorted())
 }
 
 // Puts the members in several of a bit set's words.
@@ -26,9 +32,9 @@ test "every kind of set gives the same changes" (
   skipped: Set<Member>,
 ) {
   (olds, news, skips) = (in_order(a), in_order(b), skipped.keys())
-  expected = outcome(Set.of(olds), Set.of(news), skips)
-  expect outcome(SortedSet.of(olds), SortedSet.of(news), skips) == expected
-  expect outcome(BitSet.of(olds), BitSet.of(news), skips) == expected
+  expected = outcome(Set(), Set.of(olds), Set.of(news), skips)
+  expect outcome(SortedSet.new(), SortedSet.of(olds), SortedSet.of(news), skips) == expected
+  expect outcome(BitSet.new(), BitSet.of(olds), BitSet.of(news), skips) == expected
 }
 
 fn maps(entries: Map<Member, Bool>) -> (Map<Size, Bool>, SortedMap<Size, Bool>) {
@@ -47,7 +53,7 @@ test "every kind of map gives the same changes" (
   skipped: Set<Member>,
 ) {
   (olds, news, skips) = (maps(a), maps(b), skipped.keys())
-  expect outcome(olds.1, news.1, skips) == outcome(olds.0, news.0, skips)
+  expect outcome(SortedMap.new(), olds.1, news.1, skips) == outcome(Map(), olds.0, news.0, skips)
 }
 
 // Changes from another type may be refused. If they aren't, the result has to show just those.
