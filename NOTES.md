@@ -3,6 +3,10 @@
 ## Open questions
 - **What does skipping one position in a list mean when the list grows or shrinks past it?** A list can't have a gap. So if `layers[1]` is skipped and `layers[2]` is added, applying that change adds both. If `layers[1]` is removed and `layers[2]` is skipped, it removes both. The skipped position still isn't reported, and every other one ends up as in the new manifest.
 - **Should a moved layer be reported as a move?** SPEC.md has four kinds of change and matches by position, so a swap shows as altered fields at both positions.
+- **Should a stand-in that may leave things out be refused?** A record with private fields that it doesn't lend, or a distinct type, is compared as its stand-in. If that drops something, the difference is missed, against rules 1 and 2. The package can't tell. It could accept only those that say `is_lossless`, but a stand-in doesn't by default, so sound ones would be refused too.
+- **Should two keys that read the same be an error that a caller can catch?** Today the call panics, even for a manifest compared with itself. The alternative is for `compare` to fail, which every caller would have to allow for.
+- **Does `apply` have to keep what `==` ignores?** It can reorder a map's entries, and turns -0.0 into 0.0, even at a skipped path. The result is equal, but its JSON or its digest may not be. Keeping the order needs a slower removal, and keeping the sign would make 0.0 and -0.0 a change.
+- **Should bytes be compared as one value?** As a list they take about 230 bytes of memory each, in each manifest, so two with a 1 MB field need 460 MB. One change for the whole field would be cheap, but wouldn't say which bytes differ.
 
 ## Rules that must always hold
 1. A field that's missing is never taken for one that's empty, and a field that was cleared is never reported as removed.

@@ -1,7 +1,7 @@
 # differ
 A Stet package that compares two manifests of any one record type, field by field. It keeps absent and empty fields apart, and matches lists by position and maps by key.
 
-Add it to your program with `stet add DIR team/differ`, where DIR is this folder.
+Add it to your program with `stet add DIR team/differ`, where DIR is this folder. It uses Stet's `sorted` library, so your release comes with a licenses.txt to ship.
 
 ```stet
 import team/differ
@@ -61,7 +61,7 @@ Both manifests are first read into one kind of tree, whatever their type, and `a
 - **Equal trees have no changes (3, 4),** whatever order their maps are in.
 - **Nothing is reported at or below a skipped path (5).**
 - **Applying a comparison's changes to the old tree gives the new one (6),** and none of them is refused as a conflict. With skipping, every path that isn't skipped ends up as in the new tree. A skipped value is left exactly as it was, unless what holds it came or went, or it's at a position that only one of the lists has.
-- **Changes that don't overlap can be applied to any tree that has their old values,** in any order, and are refused by any other. Each new value is then at its path, and nothing else has changed.
+- **Changes that don't overlap can be applied to any tree that has their old values, and the lists, maps or records to hold the new ones,** in any order, and are refused by any other. Each new value is then at its path, and nothing else has changed.
 
 The main claims are on `Change` and `between` in changes.stet, `apply` in patching.stet, and `round_trip` in proved.stet.
 
@@ -70,7 +70,7 @@ The main claims are on `Change` and `between` in changes.stet, `apply` in patchi
 - They cover a skip rule that depends only on its path, and not one that reads the clock, say.
 - `compare` and `apply` are proved to do the above with the manifests' trees, but only for this project's own manifest types. Their code is the same for every type.
 
-**Checked on every call.** `apply` tests its result against the type's own `where` and claims, and refuses a list with a gap.
+**Checked on every call.** `apply` tests its result against the type's own `where` and claims, and refuses a list with a gap, or a key that isn't the one in its path.
 
 **Only tested.**
 - Reading a manifest into a tree, and building it again. That includes matching lists by position and maps by key, so rule 4 depends on it, as do the others for a whole manifest.
@@ -79,4 +79,4 @@ The main claims are on `Change` and `between` in changes.stet, `apply` in patchi
 - That skipping a position never leaves a list with a gap.
 - Applying one comparison's changes after another's.
 
-The tests use generated manifests with every kind of field, and two hand-written models. The one in tests/nested.tests has lists, maps and sets inside one another, skips random paths, and gives each change's whole line, their order, and the result of `apply`. The scripts in test/ run manifests with 100,000 layers and as many labels, and check that two keys with the same text cause a panic. They also check that a program isn't built if its skip rule changes state, if it gives `apply` a type whose line skips a field or that's only half lent or has an array of size 0, or if it compares a Url.
+The tests use generated manifests with every kind of field, and two hand-written models. The one in tests/nested.tests has lists, maps and sets inside one another, skips random paths, and gives each change's whole line, their order, and the result of `apply`. Others check that how a type prints, a stand-in on a type whose parts can be seen, and the kind of set or map make no difference. The scripts in test/ run manifests with 100,000 layers and as many labels, and check that two keys with the same text cause a panic. They also check that a program isn't built if its skip rule changes state, if it gives `apply` a type that can only be compared, or if it compares a Url.
