@@ -1,32 +1,43 @@
 # Notes
 
 ## Open questions
-- **What does skipping one position in a list mean when the list grows or shrinks past it?** A list can't have a gap. So if `layers[1]` is skipped and `layers[2]` is added, applying that change adds both. If `layers[1]` is removed and `layers[2]` is skipped, it removes both. The skipped position still isn't reported, and every other one ends up as in the new manifest.
-- **Should a moved layer be reported as a move?** SPEC.md has four kinds of change and matches by position, so a swap shows as altered fields at both positions.
-- **Should a stand-in that may leave things out be refused?** A record with private fields that it doesn't lend, or a distinct type, is compared as its stand-in. If that drops something, the difference is missed, against rules 1 and 2. The package can't tell. It could accept only those that say `is_lossless`, but a stand-in doesn't by default, so sound ones would be refused too.
-- **Should two keys that read the same be an error that a caller can catch?** Today the call panics, even for a manifest compared with itself. The alternative is for `compare` to fail, which every caller would have to allow for.
-- **Does `apply` have to keep what `==` ignores?** It can reorder a map's entries, and turns -0.0 into 0.0, even at a skipped path. The result is equal, but its JSON or its digest may not be. Keeping the order needs a slower removal, and keeping the sign would make 0.0 and -0.0 a change.
-- **Should bytes be compared as one value?** As a list they take about 230 bytes of memory each, in each manifest, so two with a 1 MB field need 460 MB. One change for the whole field would be cheap, but wouldn't say which bytes differ.
+- **Should skipping one of several items with the same identity hold the others back?** A repeat is only known by its place among the others, and a skipped one keeps its old place, as the ticket asks. So if `steps["pad"]` is skipped, `steps["pad"#2]` can be moved ahead of it, and if `#2` is skipped, `#3` can be added without it. Each unskipped item ends up right, but a fresh comparison numbers them anew, and may then find a difference. Skipping all of an identity's occurrences avoids that.
 
 ## Rules that must always hold
 1. A field that's missing is never taken for one that's empty, and a field that was cleared is never reported as removed.
-2. No difference goes unreported unless I asked to skip it.
+2. No difference goes unreported unless I asked to skip it, with any matching rule.
 3. A manifest compared with itself has no changes.
 4. Putting labels in another order is no change, but swapping two layers is.
 5. Nothing is reported at or below a path that I skip.
-6. Applying the changes to the old manifest gives the new one, except at the paths that I skipped.
+6. Applying the changes to the old manifest gives the new one, order included, except at the paths that I skipped. That holds with any matching rule.
+7. A move is reported only if the paired, unskipped items really changed order, and then as few are reported as can explain it.
+8. Without a matching rule, lists are matched by position, nothing is called moved, and matching costs no time.
 
 ## Other rules
 - Changes come in the order of the record's fields and of a list's positions. In a map or a set they follow the old one's order, and new keys come last.
 - A list, map or set that's emptied is one change. If one of its own items is skipped, the others are each reported as removed instead.
 - An empty list, map or set that gains items has one change for each of them.
 - A list's item, a tuple's part or a map's value that becomes none is altered to `none`, since its position or key is still there. One that was none is altered too, even if it's now empty.
+- A list that's matched by position can't have a gap. So if `layers[1]` is skipped and `layers[2]` is added, applying that change adds both. If `layers[1]` is removed and `layers[2]` is skipped, it removes both. The skipped position still isn't reported.
 - A variant that changes case is one change. Within one case, its values are compared as fields.
-- A set's members are matched by value, in a SortedSet or a BitSet too. A Deque's or a Heap's items are matched by their position in it. Bytes are a list like any other, so each byte that differs is a change.
+- A set's members are matched by value, in a SortedSet or a BitSet too. An array, a Deque or a Heap is a list. So are bytes, so each byte that differs is a change, and takes about 230 bytes of memory in each manifest.
 - Text is shown in quotes, with escapes for characters that aren't safe to print.
 - A Decimal is compared and shown by all of its digits, however its type prints.
 - All NaNs count as the same, and so do 0.0 and -0.0. `apply` returns the ordinary NaN and 0.0 for them, even in a field that didn't change.
 - A FromText type is compared as its text, even if it's a record.
+- A stand-in is accepted even if it leaves something out. What it leaves out isn't part of the manifest for rules 1 and 2.
 - If two keys of one map or set read the same, the call panics. That takes a text or a stand-in that leaves something out, or a line that skips a field.
 - `apply` may return a map's or a set's entries in another order.
-- Only changes that `compare` returned can be applied. They can't be read back from their text.
+- Only changes that a comparison returned can be applied. They can't be read back from their text.
+
+### With a matching rule
+- The rule is asked about each list that both manifests have, if it differs and isn't skipped. That includes a manifest that's itself a list, whose path is empty.
+- Identities are equal when the values are, so the order of a map or a set inside one makes no difference. A path shows such entries sorted by their text.
+- An item has a named field if it's a record or a case with that field. One that's none doesn't. A list fails for lack of the field even if it was emptied, or only differs at skipped paths. The first such list is the one in the error.
+- Among the fewest moves, the choice that leaves the most items at the same rank wins, and then the one that keeps the earliest old item. Skipped items have no rank.
+- Changes follow the old list's order, with an item's move before the changes inside it. Added items come last, in the new list's order.
+- The items of a list that's matched by identity have no position in their paths, so a rule that skips by position doesn't see them.
+- `apply` finds items by their identities in the manifest that it's given, before it makes any of that comparison's changes. They may come in any order. An item that lacks the named field is left where it is.
+- A move doesn't need the item to be at its old position. A removal needs the item's whole old value, and emptying a list needs its old items in their old order.
+- One comparison's changes can follow another's in one call of `apply`, which finishes with the first before it starts on the second.
+- If the result of `apply` wouldn't fit its type, the error's path gives positions in that result, and not identities.
