@@ -19,6 +19,8 @@ pub type Change = changes.Change
 pub type Kind = changes.Kind
 pub type FieldPath = paths.FieldPath
 pub type Step = paths.Step
+pub type Item = paths.Item
+pub type Identity = paths.Identity
 pub type ApplyError = failures.ApplyError
 pub type Reason = failures.Reason
 

@@ -6,11 +6,38 @@ pub type Step =
   | position(Size)   // In a list, a tuple, or a case whose values have no names.
   | key(Text)        // A map's key or a set's member that's text.
   | other_key(Text)  // Any other key or member, written as a change would write it.
+  // In a list that's matched by identity. It's a pointer so that other steps stay small.
+  | item(Frozen<Item>)
+
+// Names an item of a list, wherever in the list it is.
+pub data Item {
+  field: Text?,  // The field that it's matched by, or none if it's matched whole.
+  identity: Identity,
+  occurrence: Size,  // Counts from 1, among the list's items that have this identity.
+}
+
+pub type Identity =
+  | text(Text)
+  | other(Text)  // Any other value, such as none, written as a change would write it.
+
+// Prints as `digest="libs"`, or `"pad"#2` for the second of two whole items.
+Item is Shown {
+  fn text(self) -> Text {
+    field = if @field is some(name) { "{name}=" } else { "" }
+    identity = match @identity {
+      :text(text) => quoted(text)
+      :other(written) => written
+    }
+
+    if @occurrence == 1 { "{field}{identity}" } else { "{field}{identity}#{@occurrence}" }
+  }
+}
 
 // The steps from the top of a manifest to one of its values.
 pub data FieldPath { steps: List<Step> }
 
-// Prints as `layers[2].digest` or `labels["team"]`. The whole manifest is `.`.
+// Prints as `layers[2].digest`, `layers[digest="libs"]` or `labels["team"]`. The whole manifest is
+// `.`.
 FieldPath is Shown {
   fn text(self) -> Text {
     if @steps.is_empty() { return "." }
@@ -22,6 +49,7 @@ FieldPath is Shown {
         :position(index) => out.add("[{index}]")
         :key(key) => out.add("[{quoted(key)}]")
         :other_key(key) => out.add("[{key}]")
+        :item(item) => out.add("[{item.value}]")
       }
     }
 

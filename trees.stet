@@ -16,7 +16,7 @@ internal type Value =
 // A tuple is a case with no name.
 internal type Shape = list | map | set | record(Text) | case(Text)
 
-// Going by steps is what matches a list's items by position, and a map's by key.
+// Going by steps is what matches a list's items by position or identity, and a map's by key.
 internal type Parts = Map<Step, Node>
 
 // A map's entry keeps its key, since the key's text in a Step isn't enough to build it again.
