@@ -2,6 +2,7 @@
 
 import ./edits { Tops }
 import ./paths { FieldPath, Step }
+import ./placements { Placement }
 import ./places { Route, equal_below, face_at, node_at }
 import ./skipping { Kept, is_hidden, lists_unskipped }
 import ./trees { Node, Value }
@@ -11,6 +12,7 @@ pub type Kind =
   | removed  // It was present, even if it was empty, and is now absent.
   | emptied  // It's a text, list, map or set that held something, and now holds nothing.
   | altered  // It's present on both sides, and differs in any other way.
+  | moved    // It's an item that changed order. Its values are its old and new positions.
 
 // One difference between two manifests.
 pub type Change {
@@ -18,29 +20,52 @@ pub type Change {
   pub readonly kind: Kind,
   pub readonly before: Text?,  // The old value as text, or none if it was absent.
   pub readonly after: Text?,   // The new value as text, or none if it's absent.
-  // What it describes, and the skipped edits that are applied with it.
-  internal readonly kept: Kept,
+  // What it describes, and the skipped edits that are applied with it. A move edits no value.
+  internal readonly kept: Kept?,
+  // Where an item that's matched by identity was and goes, if it's added, removed or moved.
+  internal readonly placement: Box<Placement>? = none,
 }
-  claim @path.steps == @kept.found.steps
-  claim (@before is none) == is_absent(@kept.found.before, @path.steps)
-  claim (@after is none) == is_absent(@kept.found.after, @path.steps)
-  claim if @before is some(text) and @kept.found.before is some(node) {
+  claim (@kind == :moved) == (@kept is none)
+  claim if @kept is some(kept) { @path.steps == kept.found.steps }
+  claim if @kept is some(kept) {
+    (@before is none) == is_absent(kept.found.before, @path.steps)
+  }
+  claim if @kept is some(kept) { (@after is none) == is_absent(kept.found.after, @path.steps) }
+  claim if @kept is some(kept) and @before is some(text) and kept.found.before is some(node) {
     text == node.value.written()
   }
-  claim if @after is some(text) and @kept.found.after is some(node) { text == node.value.written() }
+  claim if @kept is some(kept) and @after is some(text) and kept.found.after is some(node) {
+    text == node.value.written()
+  }
   claim (@kind == :emptied)
-    == (has_a_value(@kept.found.before) and holds_nothing(@kept.found.after))
+    == (@kept is some(kept) and has_a_value(kept.found.before) and holds_nothing(kept.found.after))
   claim (@kind == :added) == (@before is none)
   claim (@kind == :removed) == (@before is not none and @after is none)
 
 Change is Equal
 
-// Prints as one line, such as `altered layers[0].size: 10 -> 12`.
+// Where a removed or moved item was, counting from 0 in the whole list. It's none for any other
+// change, and in a list that's matched by position, where the path says it.
+pub fn Change.old_position(self) -> Size? { (try @placement).before }
+
+// Where an added or moved item is in the new list. Otherwise it's none, as for `old_position`.
+pub fn Change.new_position(self) -> Size? { (try @placement).after }
+
+// Prints as one line, such as `altered layers[0].size: 10 -> 12`, or
+// `added steps["pad"] at 2: (absent) -> "pad"`.
 Change is Shown {
   fn text(self) -> Text {
-    "{@kind} {@path}: {@before else "(absent)"} -> {@after else "(absent)"}"
+    position = match (@old_position(), @new_position()) {
+      (some(at), none) | (none, some(at)) => " at {at}"
+      else => ""
+    }
+
+    "{@kind} {@path}{position}: {@before else "(absent)"} -> {@after else "(absent)"}"
   }
 }
+
+// What the changes do to values, which leaves out the moves.
+internal spec fn kept_in(changes: [Change]) -> [Kept] { changes.filter_map(change => change.kept) }
 
 // True if these are all of the trees' differences that the rule doesn't skip, each described once.
 internal spec fn reports(
@@ -48,7 +73,7 @@ internal spec fn reports(
   tops: Tops,
   skip: readonly fn(FieldPath) -> Bool,
 ) -> Bool {
-  lists_unskipped(changes.map(change => change.kept), tops, skip)
+  lists_unskipped(kept_in(changes), tops, skip)
 }
 
 // Returns the changes between two trees, apart from those that the rule skips.
@@ -59,6 +84,7 @@ internal fn between(
 ) -> List<Change> {
   claim reports(result, Tops { before, after }, skip)
   claim if before == after { result.is_empty() }
+  claim every change in result { change.kind != :moved and change.placement is none }
 
   // Nothing is reported at or below a skipped path.
   claim every change in result { not is_hidden(change.path.steps, skip) }
@@ -91,10 +117,53 @@ internal fn between(
   }
 
   proof if reported.size > 0 and tops.before == tops.after {
-    equal_below(tops.before, tops.after, [], reported[0].kept.found.steps)
+    equal_below(tops.before, tops.after, [], reported[0].path.steps)
   }
 
   reported
+}
+
+// Does as `between` does for trees whose matched lists have their items under their identities. It
+// adds the moves, and gives each item that's added or removed its placement.
+internal fn with_placements(
+  before: Node,
+  take after: Node,
+  placed: Map<FieldPath, Placement>,
+  skip: readonly fn(FieldPath) -> Bool,
+) -> List<Change> {
+  var all = placed.filter_map((path, placement) => move_for(path, placement))
+  for change in take between(before, after, skip) {
+    placement = if change.kind is :added | :removed { placed.get(change.path) } else { none }
+    all.push(Change { ..change, placement: placement.map(found => Box.of(found)) })
+  }
+
+  // The sort is stable, so a move stays ahead of any other change to its item.
+  all.sort_by(change => old_order(before, change.path.steps))
+  all
+}
+
+fn move_for(path: FieldPath, placement: Placement) -> Change? {
+  (some(before), some(after)) = (placement.before, placement.after) else return none
+  Change {
+    path,
+    kind: :moved,
+    before: "{before}",
+    after: "{after}",
+    kept: none,
+    placement: Box.of(placement),
+  }
+}
+
+// Returns where each step is among its group's parts in the old tree. New parts all tie for last.
+fn old_order(top: Node, steps: [Step]) -> List<Int> {
+  var order = List<Int>(), node: read Node = top
+  for step in steps {
+    :group(_, parts) = node.value else panic("a change is only ever inside a group")
+    order.push(parts.position(step) else parts.size)
+    node = parts.get(step) else break
+  }
+
+  order
 }
 
 fn describe(take kept: Kept) -> Change {

@@ -11,6 +11,7 @@ import type_parts { Array, Optional, Refused, Rule, Slice, Unmet }
 import ./changes
 import ./edits { Tops }
 import ./failures { error_here }
+import ./matching
 import ./patching
 import ./paths
 import ./trees { Node, Parts, Shape, Value, step_for_key }
@@ -21,6 +22,8 @@ pub type FieldPath = paths.FieldPath
 pub type Step = paths.Step
 pub type Item = paths.Item
 pub type Identity = paths.Identity
+pub type Matching = matching.Matching
+pub type MatchError = failures.MatchError
 pub type ApplyError = failures.ApplyError
 pub type Reason = failures.Reason
 
@@ -38,7 +41,21 @@ pub fn compare<T: Comparable>(
   changes.between(top_of(before), top_of(after), skip)
 }
 
-// The rule that `compare` uses if it isn't given one.
+// Does as `compare` does, but asks `rule` how to match each list that both manifests have, if it
+// differs and isn't skipped. Items that are matched by a field, or whole, can be reported as moved.
+// It fails if one of such a list's items lacks the field that the rule names.
+//
+// Here `skip` may also be asked about paths that don't differ.
+pub fn compare_matching<T: Comparable>(
+  before: T,
+  after: T,
+  rule: readonly fn(FieldPath) -> Matching,
+  skip: readonly fn(FieldPath) -> Bool = skip_nothing,
+) -> List<Change> fails MatchError {
+  matching.between(top_of(before), top_of(after), rule, skip)
+}
+
+// The skip rule that's used if none is given.
 pub fn skip_nothing(_path: FieldPath) -> Bool { false }
 
 // Returns the manifest with the changes made, in order. Given what `compare(before, after, skip)`

@@ -1,6 +1,15 @@
-// Says why changes couldn't be applied.
+// Says why manifests couldn't be compared, or changes couldn't be applied.
 
-import ./paths { FieldPath }
+import ./paths { FieldPath, quoted }
+
+// The list at this path was to be matched by a field that one of its items doesn't have.
+pub data MatchError { path: FieldPath, field: Text }
+
+MatchError is Shown {
+  fn text(self) -> Text {
+    "can't match the list at {@path}: an item has no field named {quoted(@field)}"
+  }
+}
 
 pub type Reason =
   | conflict           // The manifest doesn't have the change's old value there.

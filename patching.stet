@@ -2,7 +2,7 @@
 
 part proofs/patching
 
-import ./changes { Change }
+import ./changes { Change, kept_in }
 import ./edits { Edit, never_overlap, times_covered }
 import ./failures { ApplyError }
 import ./paths { FieldPath }
@@ -12,9 +12,7 @@ import ./places {
 import ./skipping { edits_in }
 import ./trees { Node }
 
-internal spec fn edits_of(changes: [Change]) -> [Edit] {
-  edits_in(changes.map(change => change.kept))
-}
+internal spec fn edits_of(changes: [Change]) -> [Edit] { edits_in(kept_in(changes)) }
 
 // True if the tree has the edit's old value, in a group that can hold its new one.
 internal spec fn fits(found: Edit, tree: Node) -> Bool {
@@ -51,9 +49,10 @@ internal fn apply(take tree: Node, wanted: [Change]) -> Node fails ApplyError {
 
     spec done = edits_of(wanted[..at])
     proof one_more_change(wanted, at)
-    make_edit(change.kept.found, edit root, proof_only(Progress { start, done, all }))
-    for index, needed in change.kept.needs {
-      spec so_far = done + [change.kept.found] + change.kept.needs[..index]
+    kept = change.kept else continue
+    make_edit(kept.found, edit root, proof_only(Progress { start, done, all }))
+    for index, needed in kept.needs {
+      spec so_far = done + [kept.found] + kept.needs[..index]
       make_edit(needed, edit root, proof_only(Progress { start, done: so_far, all }))
     }
   }

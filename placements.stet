@@ -11,8 +11,6 @@ internal data Placement {
   follows: Step? = none,  // The nearest staying item before it in the new list, if there is one.
 }
 
-internal fn Placement.is_move(self) -> Bool { @before is not none and @after is not none }
-
 // Returns a placement for each item that doesn't stay and isn't skipped.
 internal fn between(olds: Parts, news: Parts, skipped: Set<Step>) -> Map<Step, Placement> {
   staying = staying_items(olds, news, skipped)

@@ -40,7 +40,7 @@ internal fn round_trip(before: Node, after: Node, skipped: Set<FieldPath>) -> No
   }
 
   found = changes.between(before, after, asked => skipped.has(asked))
-  spec kept = found.map(change => change.kept)
+  spec kept = changes.kept_in(found)
   proof all_differ(kept, tops, skipped)
   patched = patching.apply(before, found)
   proof unskipped_paths_are_new(kept, tops, skipped, patched)

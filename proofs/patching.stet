@@ -12,10 +12,11 @@ spec fn has_reached(root: Node, start: Node, done: [Edit]) -> Bool {
 
 proof fn one_more_change(wanted: [Change], at: Int) {
   require 0 <= at < wanted.size
-  claim identical(
-    edits_of(wanted[..at + 1]),
-    edits_of(wanted[..at]) + [wanted[at].kept.found] + wanted[at].kept.needs,
-  )
+  claim identical(edits_of(wanted[..at + 1]), match wanted[at].kept {
+    some(kept) => edits_of(wanted[..at]) + [kept.found] + kept.needs
+    none => edits_of(wanted[..at])
+  })
+
   claim edits_of(wanted[..at + 1]).is_prefix_of(edits_of(wanted))
 }
 

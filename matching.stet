@@ -1,0 +1,82 @@
+// Compares two trees whose lists are matched as a caller's rule says.
+
+import ./changes { Change }
+import ./failures { MatchError }
+import ./identities { by_identity }
+import ./paths { FieldPath, Step }
+import ./placements { Placement }
+import ./trees { Node, Parts }
+
+// How the items of a list in the old manifest are paired with those in the new one.
+pub type Matching =
+  | by_position
+  | by_field(Text)  // By the value of each item's field with this name.
+  | by_item         // By all of the item.
+
+// Once a list's items are under their identities, it can be compared just as a map is. That finds
+// every change but the moves, which come from the placements.
+internal fn between(
+  take before: Node,
+  take after: Node,
+  rule: readonly fn(FieldPath) -> Matching,
+  skip: readonly fn(FieldPath) -> Bool,
+) -> List<Change> fails MatchError {
+  var olds = before, news = after, path = FieldPath { steps: [] }
+  var placed = Map<FieldPath, Placement>()
+  match_lists(edit olds, edit news, edit path, edit placed, rule, skip)
+  changes.with_placements(olds, news, placed, skip)
+}
+
+// Names the items of each list at or below `path` that the rule matches by identity, and adds their
+// placements. It leaves alone what's skipped, and what only one of the trees has.
+fn match_lists(
+  edit before: Node,
+  edit after: Node,
+  edit path: FieldPath,
+  edit placed: Map<FieldPath, Placement>,
+  rule: readonly fn(FieldPath) -> Matching,
+  skip: readonly fn(FieldPath) -> Bool,
+) fails MatchError {
+  :group(old_shape, olds) = edit before.value else return
+  :group(new_shape, news) = edit after.value else return
+  if old_shape != new_shape or (not path.steps.is_empty() and skip(path)) { return }
+
+  if old_shape is :list {
+    if olds == news { return }
+    match rule(path) {
+      :by_position => {}
+      :by_field(name) => match_items(edit olds, edit news, name, path, edit placed, skip)
+      :by_item => match_items(edit olds, edit news, none, path, edit placed, skip)
+    }
+  }
+
+  for step, edit old_part in olds {
+    edit new_part = news.get(step) else continue
+    path.steps.push(step)
+    match_lists(edit old_part, edit new_part, edit path, edit placed, rule, skip)
+    _ = path.steps.pop()
+  }
+}
+
+fn match_items(
+  edit olds: Parts,
+  edit news: Parts,
+  field: Text?,
+  list: FieldPath,
+  edit placed: Map<FieldPath, Placement>,
+  skip: readonly fn(FieldPath) -> Bool,
+) fails MatchError {
+  olds = by_identity(replace(edit olds, Parts()), field)
+  news = by_identity(replace(edit news, Parts()), field)
+  steps = Set.of(olds.keys() + news.keys()).keys()
+  if field is some(name) and steps.any(step => step is not :item(_)) {
+    fail MatchError { path: list, field: name }
+  }
+
+  skipped = Set.of(steps.filter(step => skip(below(list, step))))
+  for step, placement in placements.between(olds, news, skipped) {
+    placed[below(list, step)] = placement
+  }
+}
+
+fn below(path: FieldPath, step: Step) -> FieldPath { FieldPath { steps: path.steps + [step] } }

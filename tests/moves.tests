@@ -1,0 +1,154 @@
+// Lists that are matched by identity. The numbered tests are the cases of the ticket that asked for
+// that.
+
+import differ { Change, FieldPath, Item, MatchError, Matching, compare, compare_matching }
+import ./samples { lines }
+
+data Layer { digest: Text, size: Int = 1, created: Int = 1 }
+data Manifest { layers: List<Layer> = [], steps: List<Text> = [] }
+
+fn layers(digests: Str, created: Int = 1) -> Manifest {
+  Manifest { layers: digests.words().map(digest => Layer { digest, created }) }
+}
+
+fn steps(words: Str) -> Manifest { Manifest { steps: words.words().map(word => copy word) } }
+
+fn by_identity(list: FieldPath) -> Matching {
+  if list.ends_with_field("layers") { :by_field("digest") } else { :by_item }
+}
+
+fn changes(before: Manifest, after: Manifest, skipped: [Str] = []) -> List<Change> {
+  compare_matching(before, after, by_identity, path => skipped.any(each => each == "{path}"))
+}
+
+test "1: a layer that's put in is one change" {
+  before = layers("base certs runtime libs app")
+  after = layers("base hotfix certs runtime libs app", created: 2)
+  found = compare_matching(before, after, by_identity, path => path.ends_with_field("created"))
+  expect lines(found) == [
+    `added layers[digest="hotfix"] at 1: (absent) -> Layer { digest: "hotfix", size: 1, created: 2 }`,
+  ]
+}
+
+test "2: an item's move comes before the changes inside it" {
+  var after = layers("base libs runtime certs app")
+  after.layers[1].size = 9
+  expect lines(changes(layers("base certs runtime libs app"), after)) == [
+    `moved layers[digest="certs"]: 1 -> 3`,
+    `moved layers[digest="libs"]: 3 -> 1`,
+    `altered layers[digest="libs"].size: 1 -> 9`,
+  ]
+}
+
+test "3: the fewest moves are reported, and the earliest item stays in a tie" {
+  expect lines(changes(layers("base libs app"), layers("base app libs")))
+    == [`moved layers[digest="app"]: 2 -> 1`]
+  expect lines(changes(layers("a b c d"), layers("b c d a")))
+    == [`moved layers[digest="a"]: 0 -> 3`]
+}
+
+test "4: repeats pair in order" {
+  expect lines(changes(steps("pad app"), steps("pad app pad")))
+    == [`added steps["pad"#2] at 2: (absent) -> "pad"`]
+  expect lines(changes(steps("pad app pad"), steps("app pad")))
+    == [`moved steps["app"]: 1 -> 0`, `removed steps["pad"#2] at 2: "pad" -> (absent)`]
+}
+
+test "5: a skipped item is never reported, and causes no moves" {
+  before = steps("base debug app")
+  debug: [Str] = [`steps["debug"]`]
+  expect changes(before, steps("base app debug"), debug).is_empty()
+
+  added = changes(before, steps("base hotfix app"), debug)
+  expect lines(added) == [`added steps["hotfix"] at 1: (absent) -> "hotfix"`]
+
+  removed = changes(before, steps(""), debug)
+  expect lines(removed) == [
+    `removed steps["base"] at 0: "base" -> (absent)`,
+    `removed steps["app"] at 2: "app" -> (absent)`,
+  ]
+
+  emptied = changes(before, steps(""))
+  expect lines(emptied) == [`emptied steps: ["base", "debug", "app"] -> []`]
+}
+
+test "6: added items come last" {
+  found = changes(steps("base libs app"), steps("base one two app libs"))
+  expect lines(found) == [
+    `moved steps["app"]: 2 -> 3`,
+    `added steps["one"] at 1: (absent) -> "one"`,
+    `added steps["two"] at 2: (absent) -> "two"`,
+  ]
+}
+
+data DraftLayer { digest: Text? }
+data Draft { layers: List<DraftLayer> }
+
+fn draft(take digest: Text?) -> Draft { Draft { layers: [DraftLayer { digest }] } }
+
+test "7: none and an empty text are different identities, and a misspelled field is an error" {
+  expect lines(compare_matching(draft(none), draft(""), by_identity)) == [
+    `removed layers[digest=none] at 0: DraftLayer { digest: none } -> (absent)`,
+    `added layers[digest=""] at 0: (absent) -> DraftLayer { digest: "" }`,
+  ]
+
+  expect compare_matching(draft(none), draft(""), _ => :by_field("digset")) fails MatchError {
+    path: FieldPath { steps: [:field("layers")] },
+    field: "digset",
+  }
+}
+
+fn misspelled<T: differ.Comparable>(before: T, after: T, skipped: Str = "") -> Text {
+  found = compare_matching(
+    before,
+    after,
+    _ => :by_field("digset"),
+    path => "{path}" == skipped,
+  ) catch error {
+    return "{error}"
+  }
+
+  "{found.size} changes"
+}
+
+test "a missing field only matters in a list that both have, that differs and that isn't skipped" {
+  error = `can't match the list at layers: an item has no field named "digset"`
+  expect misspelled(layers("a"), layers("")) == error
+  expect misspelled(layers(""), layers("a")) == error
+  expect misspelled(layers("a"), layers("a", created: 2), "layers[0].created") == error
+  expect misspelled(layers("a"), layers("a")) == "0 changes"
+  expect misspelled(layers("a"), layers("b"), "layers") == "0 changes"
+  expect misspelled((layers("a"), 1), (layers("b"), 2), "[0]") == "1 changes"
+  expect misspelled(some(layers("a")), none) == "1 changes"
+}
+
+test "positions can be read as numbers" {
+  found = changes(steps("a b c d"), steps("new c d b"))
+  expect found.map(change => (change.kind, change.old_position(), change.new_position()))
+    == [(:removed, some(0), none), (:moved, some(1), some(3)), (:added, none, some(0))]
+
+  [altered] = changes(layers("a"), layers("a", created: 2)) else panic("expected one change")
+  expect altered.old_position() is none and altered.new_position() is none
+}
+
+test "a skip rule can read an item's identity and occurrence" {
+  found = compare_matching(steps(""), steps("pad app pad app"), by_identity, path => {
+    path.steps.last() is some(:item(item)) and item.identity == :text("pad") and item.occurrence > 1
+  })
+
+  expect found.map(change => "{change.path}") == [`steps["pad"]`, `steps["app"]`, `steps["app"#2]`]
+}
+
+test "skipping the field doesn't affect matching" {
+  found = compare_matching(
+    layers("a b"),
+    layers("b a"),
+    by_identity,
+    path => path.ends_with_field("digest"),
+  )
+  expect lines(found) == [`moved layers[digest="b"]: 1 -> 0`]
+}
+
+test "a rule that always answers by position changes no line" (a: Manifest, b: Manifest) {
+  expect lines(compare_matching(a, b, _ => :by_position)) == lines(compare(a, b))
+}
