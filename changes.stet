@@ -1,5 +1,6 @@
 // Describes an edit for the person who reads the comparison.
 
+import fnv
 import ./edits { Tops }
 import ./paths { FieldPath, Step }
 import ./placements { Placement }
@@ -24,6 +25,9 @@ pub type Change {
   internal readonly kept: Kept?,
   // Where an item that's matched by identity was and goes, if it's added, removed or moved.
   internal readonly placement: Box<Placement>? = none,
+  // A hash of the two manifests, if their items were matched by identity. It tells `apply` where
+  // one comparison's changes end and the next one's begin.
+  internal readonly comparison: u64? = none,
 }
   claim (@kind == :moved) == (@kept is none)
   claim if @kept is some(kept) { @path.steps == kept.found.steps }
@@ -84,7 +88,7 @@ internal fn between(
 ) -> List<Change> {
   claim reports(result, Tops { before, after }, skip)
   claim if before == after { result.is_empty() }
-  claim every change in result { change.kind != :moved and change.placement is none }
+  claim every change in result { change.kind != :moved and change.comparison is none }
 
   // Nothing is reported at or below a skipped path.
   claim every change in result { not is_hidden(change.path.steps, skip) }
@@ -131,10 +135,15 @@ internal fn with_placements(
   placed: Map<FieldPath, Placement>,
   skip: readonly fn(FieldPath) -> Bool,
 ) -> List<Change> {
+  comparison = fnv.hash_64(after.value.written(), earlier: fnv.hash_64(before.value.written()))
   var all = placed.filter_map((path, placement) => move_for(path, placement))
   for change in take between(before, after, skip) {
     placement = if change.kind is :added | :removed { placed.get(change.path) } else { none }
     all.push(Change { ..change, placement: placement.map(found => Box.of(found)) })
+  }
+
+  if not placed.is_empty() or all.any(change => change.path.steps.any(step => step is :item(_))) {
+    for edit change in all { change.comparison = comparison }
   }
 
   // The sort is stable, so a move stays ahead of any other change to its item.

@@ -8,11 +8,11 @@ import bitset { BitSet }
 import decimal
 import sorted { SortedSet }
 import type_parts { Array, Optional, Refused, Rule, Slice, Unmet }
+import ./arranging
 import ./changes
 import ./edits { Tops }
 import ./failures { error_here }
 import ./matching
-import ./patching
 import ./paths
 import ./trees { Node, Parts, Shape, Value, step_for_key }
 
@@ -58,21 +58,22 @@ pub fn compare_matching<T: Comparable>(
 // The skip rule that's used if none is given.
 pub fn skip_nothing(_path: FieldPath) -> Bool { false }
 
-// Returns the manifest with the changes made, in order. Given what `compare(before, after, skip)`
-// returned, that turns `before` into `after`, except at skipped paths. It fails if a change's old
-// value isn't there, or if the result wouldn't be a valid T, as can happen if some are left out.
+// Returns the manifest with the changes made, in order. Given what a comparison returned, that
+// turns `before` into `after`, except at skipped paths. It fails if a change's old value isn't
+// there, or an item to move or to follow, or if the result wouldn't be a valid T, as can happen if
+// some are left out.
 pub fn apply<T: Patchable>(manifest: T, wanted: [Change]) -> T fails ApplyError {
   // It builds the result from the patched tree, and only fails if patching or building does.
-  claim if patching.apply(top_of(manifest), wanted) fails _ { fails }
-  claim if patching.apply(top_of(manifest), wanted) returns patched {
+  claim if arranging.apply(top_of(manifest), wanted) fails _ { fails }
+  claim if arranging.apply(top_of(manifest), wanted) returns patched {
     if T.from_tree(patched.value) returns built { succeeds and identical(result, built) }
   }
 
-  claim if patching.apply(top_of(manifest), wanted) returns patched {
+  claim if arranging.apply(top_of(manifest), wanted) returns patched {
     if T.from_tree(patched.value) fails _ { fails }
   }
 
-  T.from_tree(patching.apply(top_of(manifest), wanted).value)
+  T.from_tree(arranging.apply(top_of(manifest), wanted).value)
 }
 
 fn top_of<T: Comparable>(manifest: T) -> Node { Node { value: manifest.to_tree() } }

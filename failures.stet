@@ -12,7 +12,7 @@ MatchError is Shown {
 }
 
 pub type Reason =
-  | conflict           // The manifest doesn't have the change's old value there.
+  | conflict           // The manifest lacks the change's old value, or the item that it follows.
   | wrong_type         // The changes came from manifests of another type.
   | gap                // A list would have a later position but not this one.
   | broken_rule(Text)  // The value would break its type's `where` or claim, which is quoted.

@@ -49,3 +49,24 @@ fn paired(items: Parts, others: Parts, skipped: Set<Step>) -> Map<Step, Size> {
 
   ranks
 }
+
+// Sorts items that are each in the old list or placed. One that's placed in the new list goes right
+// after the item that it follows, and the others keep their old order.
+internal fn in_order(
+  steps: [Step],
+  old_order: Set<Step>,
+  placed: Map<Step, Placement>,
+) -> List<Step> {
+  steps.sorted_by(step => spot(step, old_order, placed))
+}
+
+// The old position that an item goes at or after, which is -1 for the front. Then its turn among
+// those that go there, which is -1 for the one that's there already.
+fn spot(step: Step, old_order: Set<Step>, placed: Map<Step, Placement>) -> (Int, Int) {
+  if placed.get(step) is some(placement) and placement.after is some(after) {
+    follows = placement.follows else return (-1, after)
+    return (old_order.position(follows) else panic("the item to follow is in the old list"), after)
+  }
+
+  (old_order.position(step) else panic("an item that isn't placed is in the old list"), -1)
+}

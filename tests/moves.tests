@@ -1,7 +1,9 @@
 // Lists that are matched by identity. The numbered tests are the cases of the ticket that asked for
 // that.
 
-import differ { Change, FieldPath, Item, MatchError, Matching, compare, compare_matching }
+import differ {
+  ApplyError, Change, FieldPath, MatchError, Matching, apply, compare, compare_matching,
+}
 import ./samples { lines }
 
 data Layer { digest: Text, size: Int = 1, created: Int = 1 }
@@ -28,6 +30,10 @@ test "1: a layer that's put in is one change" {
   expect lines(found) == [
     `added layers[digest="hotfix"] at 1: (absent) -> Layer { digest: "hotfix", size: 1, created: 2 }`,
   ]
+
+  var expected = layers("base hotfix certs runtime libs app")
+  expected.layers[1].created = 2
+  expect apply(before, found) == expected
 }
 
 test "2: an item's move comes before the changes inside it" {
@@ -61,6 +67,7 @@ test "5: a skipped item is never reported, and causes no moves" {
 
   added = changes(before, steps("base hotfix app"), debug)
   expect lines(added) == [`added steps["hotfix"] at 1: (absent) -> "hotfix"`]
+  expect apply(before, added) == steps("base hotfix debug app")
 
   removed = changes(before, steps(""), debug)
   expect lines(removed) == [
@@ -68,17 +75,23 @@ test "5: a skipped item is never reported, and causes no moves" {
     `removed steps["app"] at 2: "app" -> (absent)`,
   ]
 
+  expect apply(before, removed) == steps("debug")
+
   emptied = changes(before, steps(""))
   expect lines(emptied) == [`emptied steps: ["base", "debug", "app"] -> []`]
+  expect apply(before, emptied) == steps("")
 }
 
-test "6: added items come last" {
+test "6: added items come last, and any of the changes can be applied" {
   found = changes(steps("base libs app"), steps("base one two app libs"))
   expect lines(found) == [
     `moved steps["app"]: 2 -> 3`,
     `added steps["one"] at 1: (absent) -> "one"`,
     `added steps["two"] at 2: (absent) -> "two"`,
   ]
+
+  expect apply(steps("base libs app"), [found[0], found[2]]) == steps("base two app libs")
+  expect apply(steps("libs app"), [found[2]]) fails ApplyError { reason: :conflict, .. }
 }
 
 data DraftLayer { digest: Text? }
@@ -149,6 +162,78 @@ test "skipping the field doesn't affect matching" {
   expect lines(found) == [`moved layers[digest="b"]: 1 -> 0`]
 }
 
-test "a rule that always answers by position changes no line" (a: Manifest, b: Manifest) {
-  expect lines(compare_matching(a, b, _ => :by_position)) == lines(compare(a, b))
+test "a rule that always answers by position changes nothing" (a: Manifest, b: Manifest) {
+  expect compare_matching(a, b, _ => :by_position) == compare(a, b)
+}
+
+// Says what steps the changes leave, or where they conflict.
+fn applied(before: Str, after: Str, target: Str) -> Text {
+  found = changes(steps(before), steps(after))
+  result = apply(steps(target), found) catch error { return "{error.reason} at {error.path}" }
+  result.steps.join(" ")
+}
+
+test applied {
+  "a b c", "b c a", "x c y b a" => "x c a y b"
+  "a b c", "b c a", "b c"       => `conflict at steps["a"]`
+  "a b c", "b c a", "a b"       => `conflict at steps["a"]`
+  "a b", "a", "b x a"           => "x a"
+  "a b", "a", "a"               => `conflict at steps["b"]`
+  "a", "x a", "b"               => "x b"
+  "a", "a x", "x a"             => `conflict at steps["x"]`
+  "a", "a a", "a a"             => `conflict at steps["a"#2]`
+  "a b a a", "a b", "a a b a a" => "a b a"
+  "a b", "", "b a"              => "conflict at steps"
+  "a b", "", "a b c"            => "conflict at steps"
+}
+
+test "an item is changed wherever it is, but only if it has the old value" {
+  var after = layers("a b")
+  after.layers[0].size = 9
+  found = changes(layers("a b"), after)
+  expect apply(layers("c b a"), found).layers.map(layer => layer.size) == [1, 1, 9]
+  expect apply(layers("b"), found) fails ApplyError { reason: :conflict, .. }
+  expect apply(after, found) fails ApplyError { reason: :conflict, .. }
+
+  removal = changes(layers("a b"), layers("b"))
+  expect apply(after, removal) fails ApplyError { reason: :conflict, .. }
+}
+
+test "a moved item keeps the old values of its skipped fields" {
+  before = layers("a b c")
+  found = compare_matching(before, layers("c a b", created: 2), by_identity, path => {
+    path.ends_with_field("created")
+  })
+
+  expect apply(before, found) == layers("c a b")
+}
+
+test "an item that lacks the field is left where it is" {
+  a: Layer? = Layer { digest: "a" }
+  b: Layer? = Layer { digest: "b" }
+  found = compare_matching([a, b].list(), [b, a].list(), _ => :by_field("digest"))
+  expect apply([a, none, b].list(), found) == [b, a, none]
+}
+
+test "an item isn't added to what's absent, or to what isn't a list" {
+  found = compare_matching(List<Int>(), [1], _ => :by_item)
+  absent: List<Int>? = none
+  expect apply(absent, found) fails ApplyError { reason: :conflict, .. }
+  expect apply(Set<Int>(), found) fails ApplyError { reason: :conflict, .. }
+}
+
+test "one comparison's changes can follow another's" {
+  (a, b, c) = (steps("s"), steps("s x"), steps("p s y x"))
+  expect apply(a, changes(a, b) + changes(b, c) + compare(c, a) + changes(a, c)) == c
+}
+
+test "a layer isn't added twice by two matching rules' changes" {
+  before = Manifest { ..layers("a"), steps: ["a"] }
+  after = Manifest { ..layers("a b"), steps: [] }
+  by_digest = changes(before, after, ["steps"])
+  by_position = compare_matching(before, after, list => {
+    if list.ends_with_field("steps") { :by_item } else { :by_position }
+  })
+
+  expect apply(before, by_digest + by_position) fails ApplyError { reason: :conflict, .. }
 }
