@@ -50,10 +50,10 @@ Change is Equal
 
 // Where a removed or moved item was, counting from 0 in the whole list. It's none for any other
 // change, and in a list that's matched by position, where the path says it.
-pub fn Change.old_position(self) -> Size? { (try @placement).before }
+pub fn Change.old_position(self) -> Int? { (try @placement).before }
 
 // Where an added or moved item is in the new list. Otherwise it's none, as for `old_position`.
-pub fn Change.new_position(self) -> Size? { (try @placement).after }
+pub fn Change.new_position(self) -> Int? { (try @placement).after }
 
 // Prints as one line, such as `altered layers[0].size: 10 -> 12`, or
 // `added steps["pad"] at 2: (absent) -> "pad"`.

@@ -2,10 +2,12 @@
 // another. The model is written from SPEC.md and NOTES.md, and shares no code with the package. It
 // gives each change's whole line, the lines' order, and the manifest that applying them leaves.
 
-import differ { apply, compare }
+import differ { Matching, apply, compare, compare_matching }
+import fnv
 import random { Rng }
 import type_parts { Optional }
 import ./samples { lines }
+import ./shuffles { rearranged, staying }
 
 data Layer { digest: Text?, files: List<Text?>?, env: Map<Text, Text> }
 
@@ -108,40 +110,94 @@ fn View.shown(self) -> Text {
   }
 }
 
+// The skipped paths, and a seed that picks how each list is matched. With none, all go by position.
+data Rules { skipped: Set<Text>, seed: Int? = none }
+
+fn Rules.matching(self, list: Str) -> Matching {
+  seed = @seed else return :by_position
+  has_layers = list == ".layers" or (list.starts_with(".images") and not list.ends_with(".files"))
+  match fnv.hash_64("{seed}{list}{seed}") % 7 {
+    0 | 1 => :by_position
+    2 | 3 | 4 | 5 if has_layers => :by_field("digest")
+    else => :by_item
+  }
+}
+
+fn Rules.is_by_identity(self, sort: Sort, path: Str) -> Bool {
+  sort is :list and @matching(path) != :by_position
+}
+
+// Returns the parts under the names that they have in a path.
+fn Rules.named(self, sort: Sort, parts: Map<Text, View>, path: Str) -> Map<Text, View> {
+  if not @is_by_identity(sort, path) { return parts }
+
+  field = if @matching(path) is :by_field(_) { "digest=" } else { "" }
+  items = parts.values()
+  identities = items.map(item => {
+    if field != "" and item is :holder(_, fields) { fields[".digest"] } else { item }
+  })
+
+  Map.of_pairs(List.filled_by(items.size, at => {
+    earlier = identities[..at].count(other => other == identities[at])
+    occurrence = if earlier == 0 { "" } else { "#{earlier + 1}" }
+    ("[{field}{identities[at].sorted().shown()}{occurrence}]", copy items[at])
+  }))
+}
+
+fn Rules.skipped_among(self, names: [Text], path: Str) -> List<Text> {
+  names.filter(name => @skipped.has(path + name))
+}
+
+fn View.sorted(self) -> View {
+  :holder(sort, parts) = self else return self
+  names = if sort is :map | :set { parts.keys().sorted() } else { parts.keys() }
+  :holder(sort, Map.of(names, name => (copy name, parts[name].sorted())))
+}
+
 fn line(kind: Str, path: Str, before: Str, after: Str) -> Text {
   "{kind} {path.trim_prefix(".")}: {before} -> {after}"
 }
 
-fn expected_lines(before: View, after: View, path: Str, skipped: Set<Text>) -> List<Text> {
-  if skipped.has(path) or before == after { return [] }
+fn expected_lines(before: View, after: View, path: Str, rules: Rules) -> List<Text> {
+  if rules.skipped.has(path) or before == after { return [] }
 
   is_field = not path.ends_with("]")
   if is_field and before is :unset { return [line("added", path, "(absent)", after.shown())] }
   if is_field and after is :unset { return [line("removed", path, before.shown(), "(absent)")] }
 
-  (:holder(_, olds), :holder(_, news)) = (before, after) else {
+  (:holder(sort, old_parts), :holder(_, new_parts)) = (before, after) else {
     is_cleared = before is :word(_) and after is :word("")
     return [
       line(if is_cleared { "emptied" } else { "altered" }, path, before.shown(), after.shown()),
     ]
   }
 
-  if news.is_empty() and not olds.any((name, _) => skipped.has(path + name)) {
+  (olds, news) = (rules.named(sort, old_parts, path), rules.named(sort, new_parts, path))
+  if news.is_empty() and not olds.any((name, _) => rules.skipped.has(path + name)) {
     return [line("emptied", path, before.shown(), after.shown())]
   }
 
+  is_by_identity = rules.is_by_identity(sort, path)
+  skipped = rules.skipped_among(olds.keys() + news.keys(), path)
   var found = List<Text>()
   for name, old_part in olds {
+    from = olds.position(name) else never
     if news.get(name) is some(new_part) {
-      found += expected_lines(old_part, new_part, path + name, skipped)
-    } else if not skipped.has(path + name) {
-      found.push(line("removed", path + name, old_part.shown(), "(absent)"))
+      if is_by_identity and not (skipped + staying(olds.keys(), news.keys(), skipped)).has(name) {
+        found.push(line("moved", path + name, "{from}", "{news.position(name) else never}"))
+      }
+
+      found += expected_lines(old_part, new_part, path + name, rules)
+    } else if not rules.skipped.has(path + name) {
+      at = if is_by_identity { " at {from}" } else { "" }
+      found.push(line("removed", path + name + at, old_part.shown(), "(absent)"))
     }
   }
 
   for name, new_part in news {
-    if not olds.has(name) and not skipped.has(path + name) {
-      found.push(line("added", path + name, "(absent)", new_part.shown()))
+    if not olds.has(name) and not rules.skipped.has(path + name) {
+      at = if is_by_identity { " at {news.position(name) else never}" } else { "" }
+      found.push(line("added", path + name + at, "(absent)", new_part.shown()))
     }
   }
 
@@ -149,64 +205,105 @@ fn expected_lines(before: View, after: View, path: Str, skipped: Set<Text>) -> L
 }
 
 // The new value, with the old one at each skipped path. It's worked out without any changes.
-fn expected_result(before: View, after: View, path: Str, skipped: Set<Text>) -> View {
-  if skipped.has(path) { return before }
-  (:holder(sort, olds), :holder(_, news)) = (before, after) else return after
+fn expected_result(before: View, after: View, path: Str, rules: Rules) -> View {
+  if rules.skipped.has(path) { return before }
+  (:holder(sort, old_parts), :holder(_, new_parts)) = (before, after) else return after
+  (olds, news) = (rules.named(sort, old_parts, path), rules.named(sort, new_parts, path))
 
   var parts = Map<Text, View>()
   for name, new_part in news {
     if olds.get(name) is some(old_part) {
-      parts[name] = expected_result(old_part, new_part, path + name, skipped)
+      parts[name] = expected_result(old_part, new_part, path + name, rules)
     }
   }
 
-  if sort is :list {
+  if rules.is_by_identity(sort, path) {
+    names = olds.keys() + news.keys()
+    order = rearranged(olds.keys(), news.keys(), rules.skipped_among(names, path), names)
+    parts = Map.of_pairs(List.filled_by(order.size, at => {
+      ("[{at}]", copy parts.get(order[at]) else olds.get(order[at]) else news[order[at]])
+    }))
+  } else if sort is :list {
     // It grows to the last new position that isn't skipped, or is cut at the first lost one.
     var size = olds.size
     for at in olds.size..news.size {
-      if not skipped.has("{path}[{at}]") { size = at + 1 }
+      if not rules.skipped.has("{path}[{at}]") { size = at + 1 }
     }
 
     for at in reverse news.size..olds.size {
-      if not skipped.has("{path}[{at}]") { size = at }
+      if not rules.skipped.has("{path}[{at}]") { size = at }
     }
 
     for at in parts.size..size { parts["[{at}]"] = news.get("[{at}]") else olds["[{at}]"] }
   } else {
     for name, part in olds {
-      if not news.has(name) and skipped.has(path + name) { parts[name] = part }
+      if not news.has(name) and rules.skipped.has(path + name) { parts[name] = part }
     }
 
     for name, part in news {
-      if not olds.has(name) and not skipped.has(path + name) { parts[name] = part }
+      if not olds.has(name) and not rules.skipped.has(path + name) { parts[name] = part }
     }
   }
 
   :holder(sort, parts)
 }
 
-fn paths_below(value: View, path: Str) -> List<Text> {
-  :holder(_, parts) = value else return []
-  parts.keys().flat_map(name => [path + name].list() + paths_below(parts[name], path + name))
+fn paths_below(value: View, path: Str, rules: Rules) -> List<Text> {
+  :holder(sort, unnamed) = value else return []
+  parts = rules.named(sort, unnamed, path)
+  parts.keys().flat_map(name => [path + name].list() + paths_below(parts[name], path + name, rules))
 }
 
-fn check(before: Manifest, after: Manifest, skipped: Set<Text>) {
-  changes = compare(before, after, path => skipped.has(".{path}"))
-  expect lines(changes) == expected_lines(before.view(), after.view(), "", skipped)
+fn check(before: Manifest, after: Manifest, rules: Rules) {
+  changes = if rules.seed is none {
+    compare(before, after, path => rules.skipped.has(".{path}"))
+  } else {
+    compare_matching(
+      before,
+      after,
+      list => rules.matching(".{list}"),
+      path => { rules.skipped.has(".{path}") },
+    )
+  }
 
-  expected = expected_result(before.view(), after.view(), "", skipped)
+  expect lines(changes) == expected_lines(before.view(), after.view(), "", rules)
+
+  expected = expected_result(before.view(), after.view(), "", rules)
   expect apply(before, changes).view() == expected
   expect apply(before, changes.reversed()).view() == expected
+  if rules.skipped.is_empty() { expect apply(before, changes) == after }
+}
+
+fn check_with_skips(edit rng: Rng, seed: Int?) {
+  before = Manifest.drawn(edit rng)
+  after = Manifest.drawn(edit rng)
+  rules = Rules { skipped: Set(), seed }
+  paths =
+    Set.of(paths_below(before.view(), "", rules) + paths_below(after.view(), "", rules)).keys()
+
+  check(before, after, rules)
+  for one_in in [10, 3] {
+    check(before, after, Rules { skipped: Set.of(paths.filter(_ => rng.below(one_in) == 0)), seed })
+  }
 }
 
 test "it agrees with the model, whether no paths are skipped, a few or many" (seed: u64) {
   var rng = random.new(seed)
-  before = Manifest.drawn(edit rng)
-  after = Manifest.drawn(edit rng)
-  paths = Set.of(paths_below(before.view(), "") + paths_below(after.view(), "")).keys()
+  check_with_skips(edit rng, none)
+}
 
-  check(before, after, Set())
-  for one_in in [10, 3] {
-    check(before, after, Set.of(paths.filter(_ => rng.below(one_in) == 0)))
-  }
+test "it agrees with the model when each list is matched in its own way" (seed: u64) {
+  var rng = random.new(seed)
+  check_with_skips(edit rng, rng.below(1_000_000))
+}
+
+test "one comparison's changes can follow another's, however each matched its lists" (seed: u64) {
+  var rng = random.new(seed)
+  builds = List.filled_by(4, _ => Manifest.drawn(edit rng))
+  changes = [0, 1, 2].flat_map(at => {
+    rules = Rules { skipped: Set(), seed: if rng.below(4) == 0 { none } else { rng.below(1000) } }
+    compare_matching(builds[at], builds[at + 1], list => rules.matching(".{list}"))
+  })
+
+  expect apply(builds[0], changes) == builds[3]
 }
