@@ -87,6 +87,14 @@ refused '' 'var asked = 0; _ = differ.compare([1], [2], _ => { asked += 1; asked
 refused 'import io' '_ = differ.compare([1], [2], _ => { io.remove("x") catch _ {}; true })' \
   effect-not-allowed
 
+# Nor can a matching rule.
+matching() {
+  printf '_ = differ.compare_matching([1], [2], _ => { %s; :by_item })' "$1"
+}
+accepted "$counter" "with Counter = Count {} { $(matching '_ = Counter.peek()') }"
+refused "$counter" "with Counter = Count {} { $(matching '_ = Counter.next()') }" effect-not-allowed
+refused '' "var asked = 0; $(matching 'asked += 1')" capture-edited
+
 # A field that can't be read into a tree stops the build, and isn't left out of the comparison.
 accepted 'data Source { url: Text? = none }' '_ = differ.compare(Source {}, Source {})'
 refused 'data Source { url: Url? = none }' '_ = differ.compare(Source {}, Source {})' unmet-trait
