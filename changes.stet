@@ -115,10 +115,10 @@ internal fn between(
   }
 
   spec tops = Tops { before, after }
+  unskipped = skipping.keep(edits.between(before, after), skip, proof_only(tops))
   var reported = List<Change>()
-  for kept in take skipping.keep(edits.between(before, after), skip, proof_only(tops)) {
-    reported.push(describe(kept))
-  }
+  reported.reserve(unskipped.size)
+  for kept in take unskipped { reported.push(describe(kept)) }
 
   proof if reported.size > 0 and tops.before == tops.after {
     equal_below(tops.before, tops.after, [], reported[0].path.steps)
