@@ -5,17 +5,24 @@ import ./failures { ApplyError }
 import ./identities { by_identity }
 import ./patching
 import ./paths { FieldPath, Step }
-import ./placements { Placement, in_order }
+import ./placements { Order, Placement, in_order }
 import ./trees { Node, Parts }
 
 // A list whose items are under their identities while a comparison's changes are made to it.
-data OpenList { old_order: Set<Step>, placed: Map<Step, Placement> }
+data OpenList { old_order: Order, placed: Map<Step, Placement> }
 
 // They're in the order that they were opened, so each comes after those that hold it.
 type OpenLists = Map<List<Step>, OpenList>
 
 // Returns the tree with the changes made, one comparison's after another's.
 internal fn apply(take tree: Node, wanted: [Change]) -> Node fails ApplyError {
+  // Changes that were found with no matching rule are only patched in.
+  spec is_by_position = every change in wanted { change.comparison is none }
+  claim if is_by_position and patching.apply(tree, wanted) fails _ { fails }
+  claim if is_by_position and patching.apply(tree, wanted) returns patched {
+    succeeds and identical(result, patched)
+  }
+
   if wanted.all(change => change.comparison is none) { return patching.apply(tree, wanted) }
 
   var root = tree

@@ -135,15 +135,41 @@ internal fn with_placements(
   placed: Map<FieldPath, Placement>,
   skip: readonly fn(FieldPath) -> Bool,
 ) -> List<Change> {
-  comparison = fnv.hash_64(after.value.written(), earlier: fnv.hash_64(before.value.written()))
-  var all = placed.filter_map((path, placement) => move_for(path, placement))
-  for change in take between(before, after, skip) {
-    placement = if change.kind is :added | :removed { placed.get(change.path) } else { none }
-    all.push(Change { ..change, placement: placement.map(found => Box.of(found)) })
+  proved require every path, _ in placed { not is_hidden(path.steps, skip) }
+  claim every change in result { not is_hidden(change.path.steps, skip) }
+
+  // Wherever the trees differ, that's skipped, or reported by something other than a move.
+  claim every path: Route {
+    face_at(before, path.steps) == face_at(after, path.steps)
+      or is_hidden(path.steps, skip)
+      or any change in result {
+        change.kind != :moved and change.path.steps.is_prefix_of(path.steps)
+      }
   }
 
-  if not placed.is_empty() or all.any(change => change.path.steps.any(step => step is :item(_))) {
-    for edit change in all { change.comparison = comparison }
+  claim are_the_moves(result, placed)
+
+  hash = fnv.hash_64(after.value.written(), earlier: fnv.hash_64(before.value.written()))
+  found = between(before, after, skip)
+  names_items =
+    not placed.is_empty() or found.any(change => change.path.steps.any(step => step is :item(_)))
+  comparison: u64? = if names_items { hash } else { none }
+
+  spec edited = found
+  var all = moves_in(placed, comparison)
+  spec moves = all
+  for at, change in take found {
+    invariant all.size == moves.size + at and identical(all[..moves.size], moves)
+    invariant every done in 0..at {
+      all[moves.size + done].path == edited[done].path and all[moves.size + done].kind != :moved
+    }
+
+    placement = if change.kind is :added | :removed { placed.get(change.path) } else { none }
+    all.push(Change { ..change, placement: placement.map(one => Box.of(one)), comparison })
+  }
+
+  prove every change in edited {
+    any same in all { same.path == change.path and same.kind != :moved }
   }
 
   // The sort is stable, so a move stays ahead of any other change to its item.
@@ -151,16 +177,40 @@ internal fn with_placements(
   all
 }
 
-fn move_for(path: FieldPath, placement: Placement) -> Change? {
-  (some(before), some(after)) = (placement.before, placement.after) else return none
-  Change {
-    path,
-    kind: :moved,
-    before: "{before}",
-    after: "{after}",
-    kept: none,
-    placement: Box.of(placement),
+fn moves_in(placed: Map<FieldPath, Placement>, comparison: u64?) -> List<Change> {
+  claim are_the_moves(result, placed) and every change in result { change.kind == :moved }
+
+  var moves = List<Change>()
+  for path, placement in placed {
+    (some(before), some(after)) = (placement.before, placement.after) else continue
+    moves.push(Change {
+      path,
+      kind: :moved,
+      before: "{before}",
+      after: "{after}",
+      kept: none,
+      placement: Box.of(placement),
+      comparison,
+    })
   }
+
+  moves
+}
+
+// True if the items that are said to move are just those that are placed in both lists.
+spec fn are_the_moves(changes: [Change], placed: Map<FieldPath, Placement>) -> Bool {
+  (every change in changes {
+    if change.kind == :moved { placed.get(change.path) is some(found) and is_move(found) }
+  })
+    and every path, placement in placed {
+      if is_move(placement) {
+        any change in changes { change.kind == :moved and change.path == path }
+      }
+    }
+}
+
+spec fn is_move(placement: Placement) -> Bool {
+  placement.before is not none and placement.after is not none
 }
 
 // Returns where each step is among its group's parts in the old tree. New parts all tie for last.

@@ -37,6 +37,7 @@ pub fn compare<T: Comparable>(
   skip: readonly fn(FieldPath) -> Bool = skip_nothing,
 ) -> List<Change> {
   claim changes.reports(result, Tops { before: top_of(before), after: top_of(after) }, skip)
+  claim every change in result { change.kind != :moved and change.comparison is none }
 
   changes.between(top_of(before), top_of(after), skip)
 }

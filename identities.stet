@@ -28,20 +28,20 @@ fn identity_of(item: Value, field: Text?) -> Identity? {
 }
 
 fn identity_for(value: Value) -> Identity {
-  if value is :text(text) { return :text(text) }
-
-  var sorted = copy value
-  sort_entries(edit sorted)
-  :other(sorted.written())
+  if value is :text(text) { :text(text) } else { :other(with_entries_sorted(value).written()) }
 }
 
 // Equal values have to be written alike, whatever order their maps and sets are in.
-fn sort_entries(edit value: Value) {
-  :group(shape, parts) = edit value else return
-  for _, edit part in parts { sort_entries(edit part.value) }
-  if shape is :map | :set {
-    var entries = replace(edit parts, Parts()).into_list()
-    entries.sort_by(((_, entry)) => (entry.key else entry.value).written())
-    parts = Map.of_pairs(entries)
+fn with_entries_sorted(value: Value) -> Value {
+  :group(shape, parts) = value else return value
+  var entries = List<(Step, Node)>()
+  for step, part in parts {
+    entries.push((step, Node { value: with_entries_sorted(part.value), key: part.key }))
   }
+
+  if shape is :map | :set {
+    entries.sort_by(((_, entry)) => (entry.key else entry.value).written())
+  }
+
+  :group(shape, Map.of_pairs(entries))
 }

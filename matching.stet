@@ -5,6 +5,7 @@ import ./failures { MatchError }
 import ./identities { by_identity }
 import ./paths { FieldPath, Step }
 import ./placements { Placement }
+import ./skipping { is_hidden }
 import ./trees { Node, Parts }
 
 // How the items of a list in the old manifest are paired with those in the new one.
@@ -21,6 +22,10 @@ internal fn between(
   rule: readonly fn(FieldPath) -> Matching,
   skip: readonly fn(FieldPath) -> Bool,
 ) -> List<Change> fails MatchError {
+  claim if succeeds {
+    every change in result { not is_hidden(change.path.steps, skip) }
+  }
+
   var olds = before, news = after, path = FieldPath { steps: [] }
   var placed = Map<FieldPath, Placement>()
   match_lists(edit olds, edit news, edit path, edit placed, rule, skip)
@@ -37,6 +42,12 @@ fn match_lists(
   rule: readonly fn(FieldPath) -> Matching,
   skip: readonly fn(FieldPath) -> Bool,
 ) fails MatchError {
+  proved require path.steps.size == 0 or not is_hidden(path.steps[..path.steps.size - 1], skip)
+  proved require every item, _ in placed { not is_hidden(item.steps, skip) }
+  claim if succeeds {
+    path == old path and every item, _ in placed { not is_hidden(item.steps, skip) }
+  }
+
   :group(old_shape, olds) = edit before.value else return
   :group(new_shape, news) = edit after.value else return
   if old_shape != new_shape or (not path.steps.is_empty() and skip(path)) { return }
@@ -53,6 +64,8 @@ fn match_lists(
   for step, edit old_part in olds {
     edit new_part = news.get(step) else continue
     path.steps.push(step)
+
+    // allow(may-not-terminate): each call goes one level down, and naming items adds no levels.
     match_lists(edit old_part, edit new_part, edit path, edit placed, rule, skip)
     _ = path.steps.pop()
   }
@@ -66,15 +79,30 @@ fn match_items(
   edit placed: Map<FieldPath, Placement>,
   skip: readonly fn(FieldPath) -> Bool,
 ) fails MatchError {
+  proved require not is_hidden(list.steps, skip)
+  proved require every item, _ in placed { not is_hidden(item.steps, skip) }
+  claim every item, _ in placed { not is_hidden(item.steps, skip) }
+
   olds = by_identity(replace(edit olds, Parts()), field)
   news = by_identity(replace(edit news, Parts()), field)
-  steps = Set.of(olds.keys() + news.keys()).keys()
+  (old_order, new_order) = (Set.of(olds.keys()), Set.of(news.keys()))
+  steps = old_order.union(new_order)
   if field is some(name) and steps.any(step => step is not :item(_)) {
     fail MatchError { path: list, field: name }
   }
 
-  skipped = Set.of(steps.filter(step => skip(below(list, step))))
-  for step, placement in placements.between(olds, news, skipped) {
+  skipped = steps.filter(step => skip(below(list, step)))
+  for step, placement in placements.between(old_order, new_order, skipped) {
+    invariant every item, _ in placed { not is_hidden(item.steps, skip) }
+
+    prove steps.has(step) and not skipped.has(step)
+    prove not skip(below(list, step))
+    prove every above: FieldPath {
+      if above.steps.is_prefix_of(list.steps + [step]) {
+        above.steps.is_prefix_of(list.steps) or above == below(list, step)
+      }
+    }
+
     placed[below(list, step)] = placement
   }
 }

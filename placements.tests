@@ -1,8 +1,6 @@
-import ./trees { Node }
-
 // Each letter is an item.
-fn items(letters: Str) -> Parts {
-  Map.of(letters.char_list(), letter => (Step.key("{letter}"), Node { value: :absent(0) }))
+fn items(letters: Str) -> Order {
+  Set.of(letters.char_list().map(letter => Step.key("{letter}")))
 }
 
 fn letter(step: Step) -> Text {
@@ -10,7 +8,7 @@ fn letter(step: Step) -> Text {
 }
 
 fn placed(olds: Str, news: Str, skipped: Str) -> Text {
-  between(items(olds), items(news), Set.of(items(skipped).keys()))
+  between(items(olds), items(news), items(skipped))
     .map((step, placement) => {
       positions = [placement.before, placement.after].map(at => at.map(n => "{n}") else "-")
       follows = placement.follows.map(other => " after {letter(other)}") else ""

@@ -2,11 +2,13 @@
 
 part proofs/proved
 
-import ./changes
+import ./changes { Change }
 import ./edits { Edit, Tops, times_covered }
-import ./failures { ApplyError }
+import ./failures { ApplyError, MatchError }
+import ./matching { Matching }
 import ./patching { are_made, edits_of, fits }
 import ./paths { FieldPath, Step }
+import ./placements { Order, in_order, is_before }
 import ./places { Route, are_apart, equal_faces, face_at, in_two_legs, node_at, one_step_further }
 import ./skipping {
   Kept, edits_in, is_hidden, is_reported, is_unskipped_difference, lists_unskipped,
@@ -56,4 +58,41 @@ spec fn keeps_its_place(steps: [Step], tops: Tops) -> Bool {
   in_new = node_at(tops.after, steps) is not none
   (every size in 0..steps.size { tops.agree_at(steps[..size]) })
     and if steps.last() is some(:position(_)) { in_old and in_new } else { in_old or in_new }
+}
+
+// `rules` stands for any matching rule, as `skipped` does for any skip rule.
+internal fn matched(
+  before: Node,
+  after: Node,
+  rules: Map<FieldPath, Matching>,
+  skipped: Set<FieldPath>,
+) -> List<Change> fails MatchError {
+  claim if succeeds {
+    every change in result {
+      not is_hidden(change.path.steps, asked => skipped.has(asked))
+    }
+  }
+
+  matching.between(
+    before,
+    after,
+    list => rules.get(list) else :by_position,
+    asked => skipped.has(asked),
+  )
+}
+
+// The order that applying all of one list's placements gives the items that it's left with.
+internal fn reordered(items: [Step], olds: Order, news: Order, skipped: Set<Step>) -> List<Step> {
+  claim is_permutation(result, items)
+
+  // The unskipped items are in the new list's order, and the skipped ones in the old list's.
+  claim every later in 0..result.size {
+    every earlier in 0..later {
+      (a, b) = (result[earlier], result[later])
+      (if not skipped.has(a) and not skipped.has(b) { not is_before(b, a, news) })
+        and if skipped.has(a) and skipped.has(b) { not is_before(b, a, olds) }
+    }
+  }
+
+  in_order(items, olds, placements.between(olds, news, skipped))
 }
