@@ -40,4 +40,5 @@
 - `apply` finds items by their identities in the manifest that it's given, before it makes any of that comparison's changes. They may come in any order. An item that lacks the named field is left where it is.
 - A move doesn't need the item to be at its old position. A removal needs the item's whole old value, and emptying a list needs its old items in their old order.
 - One comparison's changes can follow another's in one call of `apply`, which finishes with the first before it starts on the second.
+- A change may only be `==` to one from the same two manifests, if any list was matched by identity. Compare their lines to find the same change in other builds.
 - If the result of `apply` wouldn't fit its type, the error's path gives positions in that result, and not identities.

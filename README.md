@@ -1,5 +1,5 @@
 # differ
-A Stet package that compares two manifests of any one record type, field by field. It keeps absent and empty fields apart, and matches lists by position and maps by key.
+A Stet package that compares two manifests of any one record type, field by field. It keeps absent and empty fields apart, and matches maps by key and lists by position. It can also match a list's items by identity, and say which moved.
 
 Add it to your program with `stet add DIR team/differ`, where DIR is this folder. It uses Stet's `sorted` library, so your release comes with a licenses.txt to ship.
 
@@ -35,12 +35,61 @@ demo/main.stet is a longer example. Build it with `stet build demo/main.stet -o 
 | `:removed` | was present, even if it was empty, and is now absent |
 | `:emptied` | is a text, list, map or set that held something, and is still present but holds nothing |
 | `:altered` | differs in any other way |
+| `:moved` | is an item that changed order, in a list that's matched by identity (see below). Its values are its old and new positions |
 
 A path prints as `layers[2].digest` or `labels["team"]`, and its `steps` are there to match on.
 
 **Skipping.** The optional third argument is a rule that's given a path and can't change anything. If it returns true, nothing is reported at that path or below it. `path.ends_with_field(name)` and `path.ends_with_key(key)` cover the usual cases. Skipping doesn't hide secrets: a layer that's added or removed is shown whole, with its skipped fields.
 
 **Applying.** `apply(before, changes)` returns the new manifest. Skipped values stay as they were, unless what holds them came or went (NOTES.md has one more case). You can also apply just some of the changes. It fails with an `ApplyError`, which has a path and a reason, if a change's old value isn't there, if a list would have a gap, or if the result wouldn't fit its type, including its `where` and claims.
+
+## Saying which layers moved
+`compare_matching` takes a matching rule, and then the optional skip rule. The matching rule is given the path of a list, at any depth, and can't change anything. It answers `:by_position`, `:by_field(name)` or `:by_item`. That field's value, or the whole item, is the item's identity, and items with equal identities are paired and compared inside.
+
+```stet
+import team/differ { FieldPath, Matching }
+
+data Layer { digest: Text, size: Int = 1 }
+data Manifest { layers: List<Layer>, steps: List<Text> }
+
+fn matching(list: FieldPath) -> Matching {
+  if list.ends_with_field("layers") { :by_field("digest") } else { :by_item }
+}
+
+fn main() {
+  before = Manifest {
+    layers: [Layer { digest: "base" }, Layer { digest: "libs" }, Layer { digest: "app" }],
+    steps: ["pad", "app"],
+  }
+
+  after = Manifest {
+    layers: [Layer { digest: "base" }, Layer { digest: "app", size: 9 }, Layer { digest: "libs" }],
+    steps: ["pad", "app", "pad"],
+  }
+
+  changes = differ.compare_matching(before, after, matching)
+  for change in changes { Console.print("{change}") }
+  Console.print("{differ.apply(before, changes) == after}")
+}
+```
+```
+moved layers[digest="app"]: 2 -> 1
+altered layers[digest="app"].size: 1 -> 9
+added steps["pad"#2] at 2: (absent) -> "pad"
+true
+```
+It fails with a `MatchError`, which has the list's `path` and the `field`, if a list that both manifests have differs, isn't skipped, and has an item without the named field. `compare` can't fail.
+
+**Moves.** It reports the fewest moves that leave the other paired items in the same order in both lists. Those others *stay*. Positions count from 0 in the whole list. For an item that's added, removed or moved, `change.old_position()` and `change.new_position()` give them as numbers.
+
+**Repeats** pair in order: first with first, and second with second. **That can report a needless move.** From pad, app, pad to app, pad, it says that app moved and the second pad was removed, though removing the first would have done.
+
+**Skipping.** A skipped item is never reported, and has no part in choosing the moves. Skipping the field that a list is matched by doesn't affect matching. An item's step is `:item(item)`, with its `field`, its `identity`, which is `:text(text)` or `:other(written)`, and its `occurrence`, which counts from 1. So this rule skips every debug step:
+```stet
+path => path.steps.last() is some(:item(item)) and item.identity == :text("debug")
+```
+
+**Applying** needs no matching rule, and takes any selection of the changes. An added or moved item goes right after the nearest staying item before it in the new list, or at the front if there's none. Several that go to one spot keep the new list's order, and all other items, including skipped ones, keep their old order. A moved item keeps the old values of its skipped fields. It's a conflict if the manifest lacks the item to move, change, remove or follow, or already has the one to add.
 
 ## Which types work
 A `data` record needs no extra code. Its fields can be numbers, text, Bools, Chars, times, optionals, lists, arrays, maps, sets, tuples, variants, other records, Boxes, Frozens, refined and distinct types, and anything that's FromText or StandIn, such as a date. A type with anything else, such as a Url or a `json.Tree`, is refused when your program is built.
@@ -55,19 +104,25 @@ A record can be compared, but not given to `apply`, if it borrows a Str or a sli
 A stand-in is only used for a distinct or refined type, or a record that keeps its fields private. **Whatever it leaves out isn't compared, and is lost by `apply`,** so lend the fields if they matter. A variant, or a record whose fields can all be read, is compared part by part even if it has a stand-in. If those fields are `readonly`, `apply` needs both of the lines above.
 
 ## What's proved
-Both manifests are first read into one kind of tree, whatever their type, and `apply` builds its result from such a tree. All that happens in between is proved, for trees of any shape and size. The numbers are those of the rules in NOTES.md.
+Both manifests are first read into one kind of tree, whatever their type, and `apply` builds its result from such a tree. Without a matching rule, all that happens in between is proved, for trees of any shape and size. The numbers are those of the rules in NOTES.md.
 - **Absent isn't empty (1).** A change shows the old and the new value at its path. It shows one as absent exactly when nothing is there, or when it's a field or a whole manifest that's none. It's called added exactly when it shows no old value, removed when it shows an old value and no new one, and emptied when there was an old value that wasn't none, and the new one is empty.
 - **No difference is missed (2).** Wherever the trees differ, there's a change at that path or above it, unless it's skipped. Each change is a real difference, and none is listed twice or is inside another. A record, list, map or set is only reported whole if it came, went or was emptied, and a variant if it changed case.
 - **Equal trees have no changes (3, 4),** whatever order their maps are in.
 - **Nothing is reported at or below a skipped path (5).**
 - **Applying a comparison's changes to the old tree gives the new one (6),** and none of them is refused as a conflict. With skipping, every path that isn't skipped ends up as in the new tree. A skipped value is left exactly as it was, unless what holds it came or went, or it's at a position that only one of the lists has.
 - **Changes that don't overlap can be applied to any tree that has their old values, and the lists, maps or records to hold the new ones,** in any order, and are refused by any other. Each new value is then at its path, and nothing else has changed.
+- **Without a matching rule, nothing is called moved (8).**
 
-The main claims are on `Change` and `between` in changes.stet, `apply` in patching.stet, and `round_trip` in proved.stet.
+With a matching rule, the items of each matched list are first put under their identities, which is only tested. These are proved:
+- **As few items move as can (7).** For one list, the items that stay are in the same order in both, and no larger choice of its paired, unskipped items is. So if their order didn't change, none moves. Every other unskipped item gets its true old and new positions, and the nearest staying item to follow. Giving those to the change at the right path is only tested.
+- **No difference is missed (2)** between the trees with their items under identities, and **nothing is reported at or below a skipped path (5).**
+- **Placing all of one list's added and moved items puts the unskipped ones in the new list's order (6).** The skipped ones keep their old order, and none is lost or repeated. The rest of applying such changes is only tested.
+
+The main claims are on `Change`, `between` and `with_placements` in changes.stet, `apply` in patching.stet, `between` in placements.stet, and the functions in proved.stet.
 
 **Where the proofs stop.**
 - They're about calls that return, and don't rule out a panic. NOTES.md has the one that's known.
-- They cover a skip rule that depends only on its path, and not one that reads the clock, say.
+- They cover a skip rule or a matching rule that depends only on its path, and not one that reads the clock, say.
 - `compare` and `apply` are proved to do the above with the manifests' trees, but only for this project's own manifest types. Their code is the same for every type.
 
 **Checked on every call.** `apply` tests its result against the type's own `where` and claims, and refuses a list with a gap, or a key that isn't the one in its path.
@@ -78,5 +133,6 @@ The main claims are on `Change` and `between` in changes.stet, `apply` in patchi
 - That an emptied list, map or set is a single change if none of its items is skipped.
 - That skipping a position never leaves a list with a gap.
 - Applying one comparison's changes after another's.
+- With a matching rule: identities and how repeats pair, the `MatchError`, which moves are chosen in a tie, conflicts, and applying only some of the changes.
 
-The tests use generated manifests with every kind of field, and two hand-written models. The one in tests/nested.tests has lists, maps and sets inside one another, skips random paths, and gives each change's whole line, their order, and the result of `apply`. Others check that how a type prints, a stand-in on a type whose parts can be seen, and the kind of set or map make no difference. The scripts in test/ run manifests with 100,000 layers and as many labels, and check that two keys with the same text cause a panic. They also check that a program isn't built if its skip rule changes state, if it gives `apply` a type that can only be compared, or if it compares a Url.
+The tests use generated manifests with every kind of field, and three hand-written models. The one in tests/nested.tests has lists, maps and sets inside one another, matches each list in a random way, skips random paths, and gives each change's whole line, their order, and the result of `apply`. The one in tests/shuffles.tests tries every choice of staying items, and applies every selection of the changes. Others check that how a type prints, a stand-in on a type whose parts can be seen, and the kind of set or map make no difference. The scripts in test/ run manifests with 100,000 layers and as many labels, time 100,000 layers that are matched by digest, and check that two keys with the same text cause a panic. They also check that a program isn't built if its skip rule or matching rule changes state, if it gives `apply` a type that can only be compared, or if it compares a Url.

@@ -1,6 +1,6 @@
 // Compares two builds of an image, as a release engineer would before promoting the second.
 
-import differ { FieldPath }
+import differ { FieldPath, Matching }
 
 data Layer { digest: Text, created: Moment }
 
@@ -17,6 +17,10 @@ fn layers(digests: [Str], created: Moment) -> List<Layer> {
 
 fn is_timestamp(path: FieldPath) -> Bool {
   path.ends_with_field("created") or path.ends_with_key("build-date")
+}
+
+fn layers_by_digest(list: FieldPath) -> Matching {
+  if list.ends_with_field("layers") { :by_field("digest") } else { :by_position }
 }
 
 fn main() {
@@ -49,5 +53,10 @@ fn main() {
   Console.print("\nOnce the changes are applied, only the skipped paths differ:")
   for change in differ.compare(differ.apply(released, changes), candidate) {
     Console.print("  {change.path}")
+  }
+
+  Console.print("\nWith layers matched by their digests, the swap is one move:")
+  for change in differ.compare_matching(released, candidate, layers_by_digest, is_timestamp) {
+    Console.print("  {change}")
   }
 }

@@ -19,5 +19,12 @@ test "the demo reports each change but the timestamps" {
     "  layers[1].created",
     "  layers[2].created",
     `  labels["build-date"]`,
+    "",
+    "With layers matched by their digests, the swap is one move:",
+    `  removed user: "app" -> (absent)`,
+    `  emptied entry_point: ["/bin/server"] -> []`,
+    `  moved layers[digest="app"]: 2 -> 1`,
+    `  altered labels["version"]: "1.4" -> "1.5"`,
+    `  added labels["canary"]: (absent) -> ""`,
   ]
 }
