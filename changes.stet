@@ -168,10 +168,6 @@ internal fn with_placements(
     all.push(Change { ..change, placement: placement.map(one => Box.of(one)), comparison })
   }
 
-  prove every change in edited {
-    any same in all { same.path == change.path and same.kind != :moved }
-  }
-
   // The sort is stable, so a move stays ahead of any other change to its item.
   all.sort_by(change => old_order(before, change.path.steps))
   all

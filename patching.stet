@@ -45,6 +45,7 @@ internal fn apply(take tree: Node, wanted: [Change]) -> Node fails ApplyError {
   spec start = tree
   var root = tree
   for at, change in wanted {
+    // The earlier changes have been made, and nothing else has.
     invariant has_reached(root, start, edits_of(wanted[..at]))
 
     spec done = edits_of(wanted[..at])

@@ -73,6 +73,7 @@ fn best_scores(ranks: [Size]) -> List<Score> {
 
   var scores = List.filled(ranks.size, (0, 0)), later = Maxima(ranks.size)
   for at, rank in reverse ranks {
+    // The later items have their final scores, and `later` holds them by rank.
     invariant are_best_from(at, ranks, scores)
     invariant later.is_valid() and holds_scores_from(at, ranks, scores, later.scores)
 
