@@ -1,7 +1,7 @@
 # Notes
 
 ## Open questions
-- **Should skipping one of several items with the same identity hold the others back?** A repeat is only known by its place among the others, and a skipped one keeps its old place, as the ticket asks. So if `steps["pad"]` is skipped, `steps["pad"#2]` can be moved ahead of it, and if `#2` is skipped, `#3` can be added without it. Each unskipped item ends up right, but a fresh comparison numbers them anew, and may then find a difference. Skipping all of an identity's occurrences avoids that.
+- **Should an optional field that's present but empty be left out of a record that's shown whole?** The ticket on blank fields leaves out both none and empty, but then a config whose entry point was cleared would read just like one that has none, which rule 1 forbids. So that one is still shown, as in `Config { entry_point: [] }`. An empty field that can't be none is left out. Leaving out both would need an exception to rule 1.
 
 ## Rules that must always hold
 1. A field that's missing is never taken for one that's empty, and a field that was cleared is never reported as removed.
@@ -12,6 +12,8 @@
 6. Applying the changes to the old manifest gives the new one, order included, except at the paths that I skipped. That holds with any matching rule.
 7. A move is reported only if the paired, unskipped items really changed order, and then as few are reported as can explain it.
 8. Without a matching rule, lists are matched by position, nothing is called moved, and matching costs no time.
+9. A field that has something in it is never left out of a change's values.
+10. Leaving out blank fields only affects the text of a change's values. It makes no difference to which changes are reported, their paths, kinds and order, or what applying them gives.
 
 ## Other rules
 - Changes come in the order of the record's fields and of a list's positions. In a map or a set they follow the old one's order, and new keys come last.
@@ -21,6 +23,8 @@
 - A list that's matched by position can't have a gap. So if `layers[1]` is skipped and `layers[2]` is added, applying that change adds both. If `layers[1]` is removed and `layers[2]` is skipped, it removes both. The skipped position still isn't reported.
 - A variant that changes case is one change. Within one case, its values are compared as fields.
 - A set's members are matched by value, in a SortedSet or a BitSet too. An array, a Deque or a Heap is a list. So are bytes, so each byte that differs is a change, and takes about 230 bytes of memory in each manifest.
+- Blank fields are left out of a record that's a map's key or a set's member too, where that's shown in a value and not in a path.
+- A field is blank if what it's compared as is blank, so that goes for a Box, a distinct type or a stand-in that holds none or an empty value. A field that's `some(none)` or `()` is shown.
 - Text is shown in quotes, with escapes for characters that aren't safe to print.
 - A Decimal is compared and shown by all of its digits, however its type prints.
 - All NaNs count as the same, and so do 0.0 and -0.0. `apply` returns the ordinary NaN and 0.0 for them, even in a field that didn't change.
@@ -36,6 +40,7 @@
 - An item has a named field if it's a record or a case with that field. One that's none doesn't. A list fails for lack of the field even if it was emptied, or only differs at skipped paths. The first such list is the one in the error.
 - Among the fewest moves, the choice that leaves the most items at the same rank wins, and then the one that keeps the earliest old item. Skipped items have no rank.
 - Changes follow the old list's order, with an item's move before the changes inside it. Added items come last, in the new list's order.
+- Skipping one of several items with the same identity doesn't hold the others back. The skipped one keeps its old place, so `steps["pad"#2]` can be moved ahead of a skipped `steps["pad"]`, and `#3` can be added without a skipped `#2`.
 - The items of a list that's matched by identity have no position in their paths, so a rule that skips by position doesn't see them.
 - `apply` finds items by their identities in the manifest that it's given, before it makes any of that comparison's changes. They may come in any order. An item that lacks the named field is left where it is.
 - A move doesn't need the item to be at its old position. A removal needs the item's whole old value, and emptying a list needs its old items in their old order.
