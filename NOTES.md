@@ -33,6 +33,7 @@
 - If two keys of one map or set read the same, the call panics. That takes a text or a stand-in that leaves something out, or a line that skips a field.
 - `apply` may return a map's or a set's entries in another order.
 - Only changes that a comparison returned can be applied. They can't be read back from their text.
+- A change's old value only matches a record that has the same name and the same optional fields, which matters if it's applied to another type.
 
 ### With a matching rule
 - The rule is asked about each list that both manifests have, if it differs and isn't skipped. That includes a manifest that's itself a list, whose path is empty.

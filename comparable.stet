@@ -7,6 +7,7 @@ part of differ
 pub trait Comparable reads {
   internal const skips_fields: Bool = false
   internal const is_read_as_stand_in: Bool = false
+  internal const is_optional: Bool = false  // True if a value's tree can be :absent.
   internal to_tree(self) -> Value uses nothing
 }
 
@@ -76,6 +77,8 @@ Str is Comparable {
 }
 
 Optional<T: Comparable> is Comparable {
+  is_optional = true
+
   fn to_tree(self) -> Value {
     inside = self else return :absent(0)
     value = Comparable.to_tree(inside)
@@ -167,7 +170,7 @@ every record of Comparable is Comparable {
       parts.put(step_for_part(part.name, part.index), Node { value: self[part].to_tree() })
     }
 
-    :group(record_shape(Self.facts.name, Self.facts.is_tuple), parts)
+    :group(record_shape<Self>(), parts)
   }
 }
 
@@ -175,11 +178,14 @@ every record of Comparable is Comparable {
 // does come before a wrapper, so that a distinct type can say how to compare what it holds.
 every StandIn of Comparable is Comparable {
   is_read_as_stand_in = true
+  is_optional = Self.As.is_optional
 
   fn to_tree(self) -> Value { @stand_in().to_tree() }
 }
 
 every wrapper of Comparable is Comparable {
+  is_optional = wraps_optional<Self>()
+
   fn to_tree(self) -> Value {
     var inside = Value.absent(0)
     for part in Self { inside = self[part].to_tree() }  // A wrapper has exactly one part.
@@ -203,6 +209,21 @@ fn step_for_part(name: Str, index: Size) -> Step {
   if name.is_empty() { :position(index) } else { :field(name) }
 }
 
-fn record_shape(name: Str, is_tuple: Bool) -> Shape {
-  if is_tuple { :case("") } else { :record(name) }
+fn record_shape<R: record of Comparable>() -> Shape {
+  if R.facts.is_tuple { return :case("") }
+
+  var optional_fields = List<Text>()
+  for part<F> in R {
+    if F.is_optional { optional_fields.push(part.name) }
+  }
+
+  :record(Frozen.of(RecordType { name: R.facts.name, optional_fields }))
+}
+
+fn wraps_optional<W: wrapper of Comparable>() -> Bool {
+  for _<F> in W {
+    if F.is_optional { return true }
+  }
+
+  false
 }

@@ -14,7 +14,7 @@ import ./edits { Tops }
 import ./failures { error_here }
 import ./matching
 import ./paths
-import ./trees { Node, Parts, Shape, Value, step_for_key }
+import ./trees { Node, Parts, RecordType, Shape, Value, step_for_key }
 
 pub type Change = changes.Change
 pub type Kind = changes.Kind

@@ -35,6 +35,24 @@ test "different values are written differently" (a: List<Layer?>?, b: List<Layer
   expect (written(a) == written(b)) == (a == b)
 }
 
+type Owner = distinct Text?
+
+data Fields {
+  plain: Text,
+  optional: Text?,
+  items: List<Text?>,
+  boxed: Box<Text?>,
+  shared: Frozen<Text>,
+  owner: Owner,
+  layer: Layer,
+  inner: Box<Fields>?,
+}
+
+test "a record's tree names the fields that could be none, whatever they hold" (fields: Fields) {
+  :group(:record(record), _) = Comparable.to_tree(fields) else panic("expected a record")
+  expect record.optional_fields == ["optional", "boxed", "owner", "inner"]
+}
+
 fn rebuilt<T: Patchable>(value: T) -> T { T.from_tree(value.to_tree()) }
 
 type Usd = Decimal(2)

@@ -170,7 +170,7 @@ every record of Patchable is Patchable {
 
   fn from_tree(value: Value) -> Self {
     _ = build_check
-    parts = parts_of(value, record_shape(Self.facts.name, Self.facts.is_tuple))
+    parts = fields_of(value, Self.facts.name, Self.facts.is_tuple)
     if parts.size != Self.facts.size { fail error_here(:wrong_type) }
 
     (Self {
@@ -269,6 +269,14 @@ fn parts_of(value: Value, shape: Shape) -> read Parts {
   from value
 
   if value is :group(found, parts) and found == shape { return parts }
+  fail error_here(:wrong_type)
+}
+
+fn fields_of(value: Value, name: Str, is_tuple: Bool) -> read Parts {
+  from value
+
+  if is_tuple { return parts_of(value, :case("")) }
+  if value is :group(:record(record), parts) and record.name == name { return parts }
   fail error_here(:wrong_type)
 }
 

@@ -14,7 +14,10 @@ internal type Value =
   | group(Shape, Parts)
 
 // A tuple is a case with no name.
-internal type Shape = list | map | set | record(Text) | case(Text)
+internal type Shape = list | map | set | record(Frozen<RecordType>) | case(Text)
+
+// An optional that has a value is just that value, so only this says which fields could be none.
+internal data RecordType { name: Text, optional_fields: List<Text> }
 
 // Going by steps is what matches a list's items by position or identity, and a map's by key.
 internal type Parts = Map<Step, Node>
@@ -51,8 +54,8 @@ fn write(value: Value, edit out: Text) {
     :text(text) => out.add(quoted(text))
     :group(:list, parts) => write_parts("[", parts, "]", edit out)
     :group(:map | :set, parts) => write_parts("\{", parts, "}", edit out)
-    :group(:record(name), parts) if parts.is_empty() => out.add("{name} \{}")
-    :group(:record(name), parts) => write_parts("{name} \{ ", parts, " }", edit out)
+    :group(:record(record), parts) if parts.is_empty() => out.add("{record.name} \{}")
+    :group(:record(record), parts) => write_parts("{record.name} \{ ", parts, " }", edit out)
     :group(:case(name), parts) if parts.is_empty() and name != "" => out.add(name)
     :group(:case(name), parts) => write_parts("{name}(", parts, ")", edit out)
   }
