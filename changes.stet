@@ -36,10 +36,10 @@ pub type Change {
   }
   claim if @kept is some(kept) { (@after is none) == is_absent(kept.found.after, @path.steps) }
   claim if @kept is some(kept) and @before is some(text) and kept.found.before is some(node) {
-    text == node.value.written()
+    text == node.value.shown()
   }
   claim if @kept is some(kept) and @after is some(text) and kept.found.after is some(node) {
-    text == node.value.written()
+    text == node.value.shown()
   }
   claim (@kind == :emptied)
     == (@kept is some(kept) and has_a_value(kept.found.before) and holds_nothing(kept.found.after))
@@ -238,8 +238,8 @@ fn describe(take kept: Kept) -> Change {
   Change {
     path: FieldPath { steps: found.steps },
     kind: kind_of(before, after),
-    before: before.map(value => value.written()),
-    after: after.map(value => value.written()),
+    before: before.map(value => value.shown()),
+    after: after.map(value => value.shown()),
     kept,
   }
 }

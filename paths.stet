@@ -5,7 +5,7 @@ pub type Step =
   | field(Text)
   | position(Size)   // In a list, a tuple, or a case whose values have no names.
   | key(Text)        // A map's key or a set's member that's text.
-  | other_key(Text)  // Any other key or member, written as a change would write it.
+  | other_key(Text)  // Any other key or member, written with all of its fields.
   // In a list that's matched by identity. It's a pointer so that other steps stay small.
   | item(Frozen<Item>)
 
@@ -18,7 +18,7 @@ pub data Item {
 
 pub type Identity =
   | text(Text)
-  | other(Text)  // Any other value, such as none, written as a change would write it.
+  | other(Text)  // Any other value, such as none, written with all of its fields.
 
 // Prints as `digest="libs"`, or `"pad"#2` for the second of two whole items.
 Item is Shown {

@@ -39,38 +39,76 @@ internal fn Value.is_empty(self) -> Bool {
 }
 
 // Returns the value much as it would be written in code, so `""`, `[]` and `none` all differ.
+// Callers' skip rules match this text in paths, so it has all of a record's fields.
 internal fn Value.written(self) -> Text {
   var out = ""
-  write(self, edit out)
+  write(self, :all_fields, edit out)
   out
 }
 
-fn write(value: Value, edit out: Text) {
+// Returns the value as a change shows it, which is without the blank fields of any record in it.
+internal fn Value.shown(self) -> Text {
+  var out = ""
+  write(self, :without_blanks, edit out)
+  out
+}
+
+type Detail = all_fields | without_blanks
+
+fn write(value: Value, detail: Detail, edit out: Text) {
   match value {
     :absent(depth) => out.add("{"some(".repeat(depth)}none{")".repeat(depth)}")
     :scalar(text) => out.add(text)
     :moment(moment) => out.add("{moment}")
     :duration(duration) => out.add("{duration}")
     :text(text) => out.add(quoted(text))
-    :group(:list, parts) => write_parts("[", parts, "]", edit out)
-    :group(:map | :set, parts) => write_parts("\{", parts, "}", edit out)
-    :group(:record(record), parts) if parts.is_empty() => out.add("{record.name} \{}")
-    :group(:record(record), parts) => write_parts("{record.name} \{ ", parts, " }", edit out)
+    :group(:list, parts) => write_parts("[", parts, "]", detail, edit out)
+    :group(:map | :set, parts) => write_parts("\{", parts, "}", detail, edit out)
+    :group(:record(record), parts) => write_record(record.value, parts, detail, edit out)
     :group(:case(name), parts) if parts.is_empty() and name != "" => out.add(name)
-    :group(:case(name), parts) => write_parts("{name}(", parts, ")", edit out)
+    :group(:case(name), parts) => write_parts("{name}(", parts, ")", detail, edit out)
   }
 }
 
-fn write_parts(open: Str, parts: Parts, close: Str, edit out: Text) {
+fn write_parts(open: Str, parts: Parts, close: Str, detail: Detail, edit out: Text) {
   out.add(open)
   var separator: Str = ""
   for step, node in parts {
     out.add(separator)
     separator = ", "
-    if step is :field(name) { out.add("{name}: ") }
-    if node.key is some(key) { out.add("{key.written()}: ") }
-    write(node.value, edit out)
+    write_part(step, node, detail, edit out)
   }
 
   out.add(close)
+}
+
+fn write_record(record: RecordType, fields: Parts, detail: Detail, edit out: Text) {
+  out.add("{record.name} \{")
+  var has_fields = false
+  for step, node in fields {
+    if detail == :without_blanks and step is :field(name) and record.is_blank(name, node.value) {
+      continue
+    }
+
+    out.add(if has_fields { ", " } else { " " })
+    has_fields = true
+    write_part(step, node, detail, edit out)
+  }
+
+  out.add(if has_fields { " }" } else { "}" })
+}
+
+fn write_part(step: Step, node: Node, detail: Detail, edit out: Text) {
+  if step is :field(name) { out.add("{name}: ") }
+  if node.key is some(key) {
+    write(key, detail, edit out)
+    out.add(": ")
+  }
+
+  write(node.value, detail, edit out)
+}
+
+// An optional field that's present but empty isn't blank, or it would read as one that's missing.
+fn RecordType.is_blank(self, field: Str, value: Value) -> Bool {
+  value is :absent(0) or (value.is_empty() and not @optional_fields.has(field))
 }

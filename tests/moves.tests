@@ -101,7 +101,7 @@ fn draft(take digest: Text?) -> Draft { Draft { layers: [DraftLayer { digest }] 
 
 test "7: none and an empty text are different identities, and a misspelled field is an error" {
   expect lines(compare_matching(draft(none), draft(""), by_identity)) == [
-    `removed layers[digest=none] at 0: DraftLayer { digest: none } -> (absent)`,
+    `removed layers[digest=none] at 0: DraftLayer {} -> (absent)`,
     `added layers[digest=""] at 0: (absent) -> DraftLayer { digest: "" }`,
   ]
 

@@ -26,6 +26,8 @@ Manifest is Modeled {}
 type View = unset | word(Text) | holder(Sort, Map<Text, View>)
 type Sort = list | map | set | record(Text)
 
+const optional_fields: List<Text> = [".digest", ".files", ".images"]
+
 // Drawn values are small and have few words, so that two of them often share some parts.
 trait Modeled reads, builds {
   drawn(edit rng: Rng) -> Self
@@ -60,7 +62,7 @@ Map<K: Modeled + Key + Owned, V: Modeled + Owned> is Modeled {
   }
 
   fn view(self) -> View {
-    :holder(:map, Map.of_pairs(@map((key, value) => ("[{key.view().shown()}]", value.view()))))
+    :holder(:map, Map.of_pairs(@map((key, value) => ("[{key.view().in_full()}]", value.view()))))
   }
 }
 
@@ -72,7 +74,7 @@ Set<K: Modeled + Key + Owned> is Modeled {
   }
 
   fn view(self) -> View {
-    :holder(:set, Map.of_pairs(@map(member => ("[{member.view().shown()}]", member.view()))))
+    :holder(:set, Map.of_pairs(@map(member => ("[{member.view().in_full()}]", member.view()))))
   }
 }
 
@@ -88,22 +90,41 @@ every record of Modeled is Modeled {
   }
 }
 
-fn View.shown(self) -> Text {
+// A field is left out if it's none, or if it's empty and can't be taken for one that's none.
+fn View.without_blanks(self) -> View {
+  :holder(sort, parts) = self else return self
+  var kept = Map<Text, View>()
+  for name, part in parts {
+    is_empty =
+      part is :word("") or (part is :holder(:list | :map | :set, inner) and inner.size == 0)
+    is_blank = if optional_fields.has(name) { part is :unset } else { is_empty }
+    if not (sort is :record(_) and is_blank) { kept[name] = part.without_blanks() }
+  }
+
+  :holder(sort, kept)
+}
+
+// How a change's old or new value reads.
+fn View.shown(self) -> Text { @without_blanks().in_full() }
+
+// How a value reads in a path.
+fn View.in_full(self) -> Text {
   match self {
     :unset => "none"
     :word(word) => "\"{word}\""
     :holder(sort, parts) => {
       inside = parts
         .map((name, part) => match sort {
-          :list | :set => part.shown()
-          :map => "{name.trim_prefix("[").trim_suffix("]")}: {part.shown()}"
-          :record(_) => "{name.trim_prefix(".")}: {part.shown()}"
+          :list | :set => part.in_full()
+          :map => "{name.trim_prefix("[").trim_suffix("]")}: {part.in_full()}"
+          :record(_) => "{name.trim_prefix(".")}: {part.in_full()}"
         })
         .join(", ")
 
       match sort {
         :list => "[{inside}]"
         :map | :set => "\{{inside}}"
+        :record(name) if parts.is_empty() => "{name} \{}"
         :record(name) => "{name} \{ {inside} }"
       }
     }
@@ -140,7 +161,7 @@ fn Rules.named(self, sort: Sort, parts: Map<Text, View>, path: Str) -> Map<Text,
   Map.of_pairs(List.filled_by(items.size, at => {
     earlier = identities[..at].count(other => other == identities[at])
     occurrence = if earlier == 0 { "" } else { "#{earlier + 1}" }
-    ("[{field}{identities[at].sorted().shown()}{occurrence}]", copy items[at])
+    ("[{field}{identities[at].sorted().in_full()}{occurrence}]", copy items[at])
   }))
 }
 
