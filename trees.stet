@@ -110,5 +110,20 @@ fn write_part(step: Step, node: Node, detail: Detail, edit out: Text) {
 
 // An optional field that's present but empty isn't blank, or it would read as one that's missing.
 fn RecordType.is_blank(self, field: Str, value: Value) -> Bool {
+  claim if has_something(value) { not result }
+
+  // An optional field is only left out if it's none, so absent and empty never read the same.
+  claim if @optional_fields.has(field) { result == (value == :absent(0)) }
+  claim if not @optional_fields.has(field) { result == not has_something(value) }
+
   value is :absent(0) or (value.is_empty() and not @optional_fields.has(field))
+}
+
+spec fn has_something(value: Value) -> Bool {
+  match value {
+    :absent(depth) => depth > 0
+    :text(text) => text.size > 0
+    :group(:list | :map | :set, parts) => parts.size > 0
+    else => true
+  }
 }
