@@ -39,7 +39,13 @@ demo/main.stet is a longer example. Build it with `stet build demo/main.stet -o 
 
 A path prints as `layers[2].digest` or `labels["team"]`, and its `steps` are there to match on.
 
-**Skipping.** The optional third argument is a rule that's given a path and can't change anything. If it returns true, nothing is reported at that path or below it. `path.ends_with_field(name)` and `path.ends_with_key(key)` cover the usual cases. Skipping doesn't hide secrets: a layer that's added or removed is shown whole, with its skipped fields.
+**Blank fields are left out** of any record in a change's old or new value. Those are the fields that are none, or an empty text, list, map or set. So a layer with no URLs, notes or comment reads:
+```
+added layers[1]: (absent) -> Layer { digest: "app", size: 9 }
+```
+**An optional field that's present but empty is still shown,** as in `urls: []`, so that it isn't taken for one that's missing. So are zero, false, a text of spaces, and a record with no field left, which prints as `Limits {}`. Items, entries, members, a tuple's parts and a variant's values are never left out. A record in a path has all of its fields, and a change to the field itself shows its value even if that's empty.
+
+**Skipping.** The optional third argument is a rule that's given a path and can't change anything. If it returns true, nothing is reported at that path or below it. `path.ends_with_field(name)` and `path.ends_with_key(key)` cover the usual cases. Skipping doesn't hide secrets: a layer that's added or removed is shown with its skipped fields.
 
 **Applying.** `apply(before, changes)` returns the new manifest. Skipped values stay as they were, unless what holds them came or went (NOTES.md has one more case). You can also apply just some of the changes. It fails with an `ApplyError`, which has a path and a reason, if a change's old value isn't there, if a list would have a gap, or if the result wouldn't fit its type, including its `where` and claims.
 
@@ -88,6 +94,7 @@ It fails with a `MatchError`, which has the list's `path` and the `field`, if a 
 ```stet
 path => path.steps.last() is some(:item(item)) and item.identity == :text("debug")
 ```
+**Skip all of the items that share an identity, or none of them.** A repeat is only known by its place among the others. If you skip just `steps["pad"]`, then `steps["pad"#2]` can be moved ahead of it, and if you skip just `#2`, then `#3` can be added without it. Each unskipped item ends up right, but a fresh comparison numbers them anew, and may then find a difference.
 
 **Applying** needs no matching rule, and takes any selection of the changes. An added or moved item goes right after the nearest staying item before it in the new list, or at the front if there's none. Several that go to one spot keep the new list's order, and all other items, including skipped ones, keep their old order. A moved item keeps the old values of its skipped fields. It's a conflict if the manifest lacks the item to move, change, remove or follow, or already has the one to add.
 
@@ -112,13 +119,14 @@ Both manifests are first read into one kind of tree, whatever their type, and `a
 - **Applying a comparison's changes to the old tree gives the new one (6),** and none of them is refused as a conflict. With skipping, every path that isn't skipped ends up as in the new tree. A skipped value is left exactly as it was, unless what holds it came or went, or it's at a position that only one of the lists has.
 - **Changes that don't overlap can be applied to any tree that has their old values, and the lists, maps or records to hold the new ones,** in any order, and are refused by any other. Each new value is then at its path, and nothing else has changed.
 - **Without a matching rule, nothing is called moved (8).**
+- **A field that has something in it is never counted as blank (9).** One that's marked as optional is blank exactly when it's none (1), and any other when it has nothing in it. This holds with a matching rule too. Marking the optional fields, and writing out the ones that aren't blank, are only tested.
 
 With a matching rule, the items of each matched list are first put under their identities, which is only tested. These are proved:
 - **As few items move as can (7).** For one list, the items that stay are in the same order in both, and no larger choice of its paired, unskipped items is. So if their order didn't change, none moves. Every other unskipped item gets its true old and new positions, and the nearest staying item to follow. Giving those to the change at the right path is only tested.
 - **No difference is missed (2)** between the trees with their items under identities, and **nothing is reported at or below a skipped path (5).**
 - **Placing all of one list's added and moved items puts the unskipped ones in the new list's order (6).** The skipped ones keep their old order, and none is lost or repeated. The rest of applying such changes is only tested.
 
-The main claims are on `Change`, `between` and `with_placements` in changes.stet, `apply` in patching.stet, `between` in placements.stet, and the functions in proved.stet.
+The main claims are on `Change`, `between` and `with_placements` in changes.stet, `apply` in patching.stet, `between` in placements.stet, `is_blank` in trees.stet, and the functions in proved.stet.
 
 **Where the proofs stop.**
 - They're about calls that return, and don't rule out a panic. NOTES.md has the one that's known.
@@ -130,6 +138,7 @@ The main claims are on `Change`, `between` and `with_placements` in changes.stet
 **Only tested.**
 - Reading a manifest into a tree, and building it again. That includes matching lists by position and maps by key, so rule 4 depends on it, as do the others for a whole manifest.
 - How values and paths are written as text, the order of the changes, and an error's path and reason.
+- That leaving out blank fields changes no path (10).
 - That an emptied list, map or set is a single change if none of its items is skipped.
 - That skipping a position never leaves a list with a gap.
 - Applying one comparison's changes after another's.

@@ -2,7 +2,7 @@
 
 import differ { FieldPath, Matching }
 
-data Layer { digest: Text, created: Moment }
+data Layer { digest: Text, created: Moment, urls: List<Text>? = none, comment: Text = "" }
 
 data Manifest {
   user: Text?,
@@ -34,7 +34,7 @@ fn main() {
   candidate = Manifest {
     user: none,
     entry_point: some([]),
-    layers: layers(["base", "app", "libs"], Moment.from_seconds(1_799_300_000)),
+    layers: layers(["base", "app", "libs", "hotfix"], Moment.from_seconds(1_799_300_000)),
     labels: Map.of_pairs([
       ("build-date", "Jan 7"),
       ("version", "1.5"),

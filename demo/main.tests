@@ -9,6 +9,7 @@ test "the demo reports each change but the timestamps" {
     `emptied entry_point: ["/bin/server"] -> []`,
     `altered layers[1].digest: "libs" -> "app"`,
     `altered layers[2].digest: "app" -> "libs"`,
+    `added layers[3]: (absent) -> Layer { digest: "hotfix", created: 2027-01-07T05:33:20.000Z }`,
     `altered labels["version"]: "1.4" -> "1.5"`,
     `added labels["canary"]: (absent) -> ""`,
     "",
@@ -24,6 +25,7 @@ test "the demo reports each change but the timestamps" {
     `  removed user: "app" -> (absent)`,
     `  emptied entry_point: ["/bin/server"] -> []`,
     `  moved layers[digest="app"]: 2 -> 1`,
+    `  added layers[digest="hotfix"] at 3: (absent) -> Layer { digest: "hotfix", created: 2027-01-07T05:33:20.000Z }`,
     `  altered labels["version"]: "1.4" -> "1.5"`,
     `  added labels["canary"]: (absent) -> ""`,
   ]
