@@ -111,27 +111,27 @@ A record can be compared, but not given to `apply`, if it borrows a Str or a sli
 A stand-in is only used for a distinct or refined type, or a record that keeps its fields private. **Whatever it leaves out isn't compared, and is lost by `apply`,** so lend the fields if they matter. A variant, or a record whose fields can all be read, is compared part by part even if it has a stand-in. If those fields are `readonly`, `apply` needs both of the lines above.
 
 ## What's proved
-Both manifests are first read into one kind of tree, whatever their type, and `apply` builds its result from such a tree. Without a matching rule, all that happens in between is proved, for trees of any shape and size. The numbers are those of the rules in NOTES.md.
+Both manifests are first read into one kind of tree, whatever their type, and `apply` builds its result from such a tree. Without a matching rule, the following are proved for trees of any shape and size. The numbers are those of the rules in NOTES.md.
 - **Absent isn't empty (1).** A change shows the old and the new value at its path. It shows one as absent exactly when nothing is there, or when it's a field or a whole manifest that's none. It's called added exactly when it shows no old value, removed when it shows an old value and no new one, and emptied when there was an old value that wasn't none, and the new one is empty.
 - **No difference is missed (2).** Wherever the trees differ, there's a change at that path or above it, unless it's skipped. Each change is a real difference, and none is listed twice or is inside another. A record, list, map or set is only reported whole if it came, went or was emptied, and a variant if it changed case.
 - **Equal trees have no changes (3, 4),** whatever order their maps are in.
 - **Nothing is reported at or below a skipped path (5).**
 - **Applying a comparison's changes to the old tree gives the new one (6),** and none of them is refused as a conflict. With skipping, every path that isn't skipped ends up as in the new tree. A skipped value is left exactly as it was, unless what holds it came or went, or it's at a position that only one of the lists has.
-- **Changes that don't overlap can be applied to any tree that has their old values, and the lists, maps or records to hold the new ones,** in any order, and are refused by any other. Each new value is then at its path, and nothing else has changed.
+- **Changes that don't overlap can be applied in any order, and alter nothing else.** They're accepted exactly when the tree has their old values, and the lists, maps or records to hold the new ones. Each new value is then at its path. A change that adds or removes a list's item also covers any skipped positions that have to come or go with it, so those are checked and changed too.
 - **Without a matching rule, nothing is called moved (8).**
 - **A field that has something in it is never counted as blank (9).** One that's marked as optional is blank exactly when it's none (1), and any other when it has nothing in it. This holds with a matching rule too. Marking the optional fields, and writing out the ones that aren't blank, are only tested.
 
-With a matching rule, the items of each matched list are first put under their identities, which is only tested. These are proved:
-- **As few items move as can (7).** For one list, the items that stay are in the same order in both, and no larger choice of its paired, unskipped items is. So if their order didn't change, none moves. Every other unskipped item gets its true old and new positions, and the nearest staying item to follow. Giving those to the change at the right path is only tested.
-- **No difference is missed (2)** between the trees with their items under identities, and **nothing is reported at or below a skipped path (5).**
-- **Placing all of one list's added and moved items puts the unskipped ones in the new list's order (6).** The skipped ones keep their old order, and none is lost or repeated. The rest of applying such changes is only tested.
+With a matching rule, it's still proved that **nothing is reported at or below a skipped path (5).** For the other rules, three steps are each proved alone. **That `compare_matching` reports every difference and move, and that `apply` then gives the new manifest, is only tested.** The steps are:
+- **As few items move as can (7).** For one list, the items that stay are in the same order in both, and no larger choice of its paired, unskipped items is. So if their order didn't change, none moves. Every other unskipped item gets its true old and new positions, and the nearest staying item to follow.
+- **No unskipped difference is missed (2),** apart from order, once the items have been paired.
+- **Placing all of one list's added and moved items puts the unskipped ones in the new list's order (6).** The skipped ones keep their old order, and placing loses or repeats no item.
 
 The main claims are on `Change`, `between` and `with_placements` in changes.stet, `apply` in patching.stet, `between` in placements.stet, `is_blank` in trees.stet, and the functions in proved.stet.
 
 **Where the proofs stop.**
 - They're about calls that return, and don't rule out a panic. NOTES.md has the one that's known.
 - They cover a skip rule or a matching rule that depends only on its path, and not one that reads the clock, say.
-- `compare` and `apply` are proved to do the above with the manifests' trees, but only for this project's own manifest types. Their code is the same for every type.
+- That `compare` and `apply` hand the manifests' trees to the proved code, and use its answer, is only proved for this project's own manifest types. Their code is the same for every type. For `compare_matching` it's only tested.
 
 **Checked on every call.** `apply` tests its result against the type's own `where` and claims, and refuses a list with a gap, or a key that isn't the one in its path.
 
@@ -141,7 +141,7 @@ The main claims are on `Change`, `between` and `with_placements` in changes.stet
 - That leaving out blank fields changes no path (10).
 - That an emptied list, map or set is a single change if none of its items is skipped.
 - That skipping a position never leaves a list with a gap.
-- Applying one comparison's changes after another's.
+- Applying one comparison's changes after another's. That can go wrong if both compared the same two manifests, with different matching rules (REVIEWS.md).
 - With a matching rule: identities and how repeats pair, the `MatchError`, which moves are chosen in a tie, conflicts, and applying only some of the changes.
 
 The tests use generated manifests with every kind of field, and three hand-written models. The one in tests/nested.tests has lists, maps and sets inside one another, matches each list in a random way, skips random paths, and gives each change's whole line, their order, and the result of `apply`. The one in tests/shuffles.tests tries every choice of staying items, and applies every selection of the changes. Others check that how a type prints, a stand-in on a type whose parts can be seen, and the kind of set or map make no difference. The scripts in test/ run manifests with 100,000 layers and as many labels, time 100,000 layers that are matched by digest, and check that two keys with the same text cause a panic. They also check that a program isn't built if its skip rule or matching rule changes state, if it gives `apply` a type that can only be compared, or if it compares a Url.
