@@ -47,3 +47,45 @@ These look deliberate, or the documents allow them. I saw each one, and each cou
 - **Bytes are costly.** Comparing a manifest that holds 1 MB of bytes with itself took 430 MB.
 
 The open question in NOTES.md still stands: `urls: []` is shown in a whole record, though the ticket leaves out empty lists.
+
+## 2027-01-07, second review, at fbe3210
+I looked where the first review didn't, from throwaway tests and from a separate program that got the package by `stet add`:
+- 3,000 generated sets of three manifests, with lists inside variants, tuples, optionals, maps, sets, Deques and Frozens, and random matching and skip rules. I applied their changes shuffled, in part, there and back, and followed by the next build's. With nothing skipped, all of one comparison's changes always gave the new manifest. The order of one comparison's changes only mattered in bug 3.
+- Refined and distinct dates, big integers, floats and Durations that print their own text. Also timestamps, local times, file times, money, cron schedules, half floats and an IdMap.
+- A record with private fields in another module, and a release of the caller.
+- 400,000 files in shuffled layers that are matched whole, 200,000 bytes matched by item, and lists and maps of 200,000 with skipped items. None took over 10 seconds to compare and apply.
+
+I found one more bug. The two above are still open.
+
+### Bug 3: `apply` puts layers in the wrong order, given two builds' changes in one call
+Here the comparisons are of successive builds, and not of the same manifests as in bug 1. The first matches the layers by position, and the second by digest.
+```stet
+data Layer { digest: Text, size: Int = 1 }
+data Manifest { layers: List<Layer> }
+
+fn build(digests: Str) -> Manifest {
+  Manifest { layers: digests.words().map(digest => Layer { digest }) }
+}
+
+(one, two, three) = (build("base"), build("base libs app"), build("base libs app fix"))
+first = compare(one, two, path => "{path}" == "layers[1]")
+second = compare_matching(two, three, _ => :by_field("digest"))
+apply(one, first + second)
+```
+**Right answer:** base, libs, app, fix, which `apply(apply(one, first), second)` gives. NOTES.md says that adding `layers[2]` adds a skipped `layers[1]` too, and that `apply` finishes with one comparison's changes before it starts on the next.
+
+**It did:** return base, app, fix, libs, with no error.
+
+These go wrong too, with the first comparison by position and the second by digest:
+- **With no skip rule, if the first one's changes are in another order.** README.md says that any order will do. Go from the nine layers a to i, to a to k, and then to a to l, and sort the first comparison's changes by their paths' text. Two calls give a to l, but one call gives a list that ends i, k, l, j.
+- **A list with a gap is accepted, and reordered.** From base, libs, app, conf to base, take only the first change, `removed layers[1]`. Follow it with the changes from base to base, fix. Two calls fail with `:gap`, as README.md says of every call, but one call returns base, fix, conf, app.
+- **Good changes are refused.** In the example, let `three` have no layers. Two calls give the empty list, but one call fails with a conflict at `layers`.
+
+### For the owner to decide
+The documents allow these. I saw each one, and each could hurt a user.
+- **Applying a comparison's changes one at a time can reorder layers without a word.** From base, app to base, libs, conf, app, matched by digest, a loop that calls `apply` for each change in turn gives base, conf, libs, app. A tool that asks about each change would work that way. Such a loop also fails on a list that loses its last two positions (a gap), or its second and third `pad` (a conflict).
+- **A Frozen value is read again for each path that leads to it, so shared dependencies can use up the memory.** Take `data Package { name: Text, needs: List<Frozen<Package>> }`, where each package needs all of the earlier ones. Comparing a manifest of 16 packages with itself took 98 MB, and one of 20 took 1.5 GB and 3.5 s. That's double for each package.
+- **An IdMap is matched by position, and its paths mean nothing to a reader.** Removing base from one that holds base, libs and app gives four changes, among them `altered layers[0][0][1]: "base" -> "app"`, and the only entry that's called removed is app.
+- **Skipping an item of a fixed-size array can make a comparison's own changes fail.** From `["sh", "debug"]` to `["sh", "run"]` as a `[Text; 2]`, matched by item and skipping debug, `apply` says that "the value isn't of the type that the manifest has there".
+
+Bug 1 doesn't need different matching rules, as README.md says it does. From base to base, libs, app, match both comparisons by digest, and skip app in the first and libs in the second. Two calls give base, app, libs, and one call gives base, libs, app.
