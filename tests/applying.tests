@@ -1,10 +1,6 @@
-import differ { ApplyError, Change, Comparable, Patchable, apply, compare }
+import differ { ApplyError, Comparable, Patchable, apply, compare }
+import ./builds { outcome }
 import ./samples { Manifest, with_labels, with_layers }
-
-fn outcome<T: Patchable>(manifest: T, changes: [Change]) -> Text {
-  _ = apply(manifest, changes) catch error { return "{error}" }
-  "applied"
-}
 
 test "the changes turn the old manifest into the new one" (a: Manifest, b: Manifest) {
   expect apply(a, compare(a, b)) == b

@@ -1,0 +1,90 @@
+// One call of `apply` that's given several comparisons' changes does as a call for each would.
+
+import differ { ApplyError, Change, apply, compare, compare_matching }
+import ./builds { Layer, Manifest, by_digest, layers, outcome }
+import ./samples { lines }
+
+fn matched(before: Str, after: Str) -> List<Change> {
+  compare_matching(layers(before), layers(after), by_digest)
+}
+
+test "layers that were added by position, in any order, are in place for the next comparison" {
+  (one, two) = (layers("base"), layers("base libs app"))
+  skipping = compare(one, two, path => "{path}" == "layers[1]")
+  for first in [skipping, compare(one, two).reversed()] {
+    for last in ["base libs app fix", ""] {
+      expect apply(one, first + matched("base libs app", last)) == layers(last)
+    }
+  }
+}
+
+const gap = "can't apply the changes at layers[1]: the list would have a gap there"
+
+test "the next comparison doesn't close a gap" {
+  full = layers("base libs app conf")
+  first = compare(full, layers("base"))[..1].list()
+  expect outcome(full, first + matched("base", "base fix")) == gap
+}
+
+test "two matching rules don't add a layer twice" {
+  whole = compare_matching(layers("app"), layers("base app"), _ => :by_item)
+  expect outcome(layers("app"), matched("app", "base app") + whole)
+    .starts_with(`can't apply the changes at layers[Layer { digest: "base", size: 1 }]: `)
+  expect apply(layers("app"), matched("app", "base app") + whole) fails ApplyError {
+    reason: :conflict,
+    ..,
+  }
+}
+
+test "two comparisons of the same manifests can each bring a part" {
+  before = Manifest { ..layers("app"), steps: ["x"] }
+  after = Manifest {
+    layers: [Layer { digest: "app", size: 2 }, Layer { digest: "new" }],
+    steps: ["y"],
+  }
+
+  first = compare_matching(before, after, by_digest, path => {
+    "{path}" == "steps" or path.ends_with_field("size")
+  })
+
+  second = compare_matching(
+    before,
+    after,
+    list => if list.ends_with_field("steps") { :by_item } else { :by_position },
+    path => "{path}" == "layers[1]",
+  )
+
+  expect apply(before, first + second) == after
+}
+
+test "comparisons that only differ in what they skip are still two" {
+  (before, after) = (layers("base"), layers("base libs app"))
+  changes = ["app", "libs"].flat_map(digest => {
+    compare_matching(before, after, by_digest, path => "{path}" == "layers[digest=\"{digest}\"]")
+  })
+
+  expect apply(before, changes) == layers("base app libs")
+}
+
+test "a comparison that matched a list stands alone, even if it reports none of that list's items" {
+  (short, long) = (layers("base"), layers("base libs app"))
+  first = compare(short, long)[1..].list()
+  second = compare_matching(
+    Manifest { ..short, steps: ["debug"] },
+    layers("base libs"),
+    list => if list.ends_with_field("steps") { :by_item } else { :by_position },
+    path => "{path}" == `steps["debug"]`,
+  )
+
+  expect lines(second) == [`added layers[1]: (absent) -> Layer { digest: "libs", size: 1 }`]
+  expect outcome(short, first + second) == gap
+}
+
+data Image { steps: List<Text> } where steps.size > 0, "must have a step"
+
+test "a type's rule is tested after each comparison" {
+  (a, b, c) = (Image { steps: ["a"] }, Image { steps: ["b"] }, Image { steps: ["c", "b"] })
+  removal = compare_matching(a, b, _ => :by_item)[..1].list()
+  expect outcome(a, removal + compare_matching(b, c, _ => :by_item))
+    == "can't apply the changes at .: the value would break a rule: must have a step"
+}
