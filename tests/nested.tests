@@ -2,7 +2,7 @@
 // another. The model is written from SPEC.md and NOTES.md, and shares no code with the package. It
 // gives each change's whole line, the lines' order, and the manifest that applying them leaves.
 
-import differ { Matching, apply, compare, compare_matching }
+import differ { Change, Matching, apply, compare, compare_matching }
 import fnv
 import random { Rng }
 import type_parts { Optional }
@@ -275,18 +275,22 @@ fn paths_below(value: View, path: Str, rules: Rules) -> List<Text> {
   parts.keys().flat_map(name => [path + name].list() + paths_below(parts[name], path + name, rules))
 }
 
-fn check(before: Manifest, after: Manifest, rules: Rules) {
-  changes = if rules.seed is none {
-    compare(before, after, path => rules.skipped.has(".{path}"))
-  } else {
-    compare_matching(
-      before,
-      after,
-      list => rules.matching(".{list}"),
-      path => { rules.skipped.has(".{path}") },
-    )
+fn Rules.changes(self, before: Manifest, after: Manifest) -> List<Change> {
+  if @seed is none {
+    return compare(before, after, path => @skipped.has(".{path}"))
   }
 
+  compare_matching(before, after, list => @matching(".{list}"), path => @skipped.has(".{path}"))
+}
+
+// Returns the same matching, with about one in `one_in` of the two manifests' paths skipped.
+fn Rules.skipping(self, one_in: Size, before: Manifest, after: Manifest, edit rng: Rng) -> Rules {
+  paths = Set.of(paths_below(before.view(), "", self) + paths_below(after.view(), "", self)).keys()
+  Rules { skipped: Set.of(paths.filter(_ => rng.below(one_in) == 0)), seed: @seed }
+}
+
+fn check(before: Manifest, after: Manifest, rules: Rules) {
+  changes = rules.changes(before, after)
   expect lines(changes) == expected_lines(before.view(), after.view(), "", rules)
 
   expected = expected_result(before.view(), after.view(), "", rules)
@@ -299,12 +303,9 @@ fn check_with_skips(edit rng: Rng, seed: Int?) {
   before = Manifest.drawn(edit rng)
   after = Manifest.drawn(edit rng)
   rules = Rules { skipped: Set(), seed }
-  paths =
-    Set.of(paths_below(before.view(), "", rules) + paths_below(after.view(), "", rules)).keys()
-
   check(before, after, rules)
   for one_in in [10, 3] {
-    check(before, after, Rules { skipped: Set.of(paths.filter(_ => rng.below(one_in) == 0)), seed })
+    check(before, after, rules.skipping(one_in, before, after, edit rng))
   }
 }
 
@@ -327,4 +328,58 @@ test "one comparison's changes can follow another's, however each matched its li
   })
 
   expect apply(builds[0], changes) == builds[3]
+}
+
+fn matches_by_identity(before: View, after: View, path: Str, rules: Rules) -> Bool {
+  if rules.skipped.has(path) or before == after { return false }
+  (:holder(sort, olds), :holder(_, news)) = (before, after) else return false
+  rules.is_by_identity(sort, path) or olds.any((name, old_part) => {
+    news.get(name) is some(new_part) and matches_by_identity(old_part, new_part, path + name, rules)
+  })
+}
+
+// A comparison with drawn rules, and some or all of its changes, in any order.
+data Comparison { reported: List<Text>, is_by_identity: Bool, taken: List<Change> }
+
+fn Comparison.drawn(before: Manifest, after: Manifest, edit rng: Rng) -> Comparison {
+  matching = Rules { skipped: Set(), seed: if rng.below(3) == 0 { none } else { rng.below(1000) } }
+  rules = matching.skipping([3, 10, 1000][rng.below(3)], before, after, edit rng)
+  changes = rules.changes(before, after)
+
+  one_in = [1, 1, 2, 5][rng.below(4)]
+  var taken = changes.filter(_ => rng.below(one_in) == 0)
+  rng.shuffle(edit taken)
+  Comparison {
+    reported: lines(changes),
+    is_by_identity: matches_by_identity(before.view(), after.view(), "", rules),
+    taken,
+  }
+}
+
+type Outcome = built(Manifest) | refused(Text)
+
+fn after_calls(take manifest: Manifest, calls: [List<Change>]) -> Outcome {
+  var built = manifest
+  for changes in calls {
+    built = apply(built, changes) catch error { return :refused("{error}") }
+  }
+
+  :built(built)
+}
+
+test "one call gives what two calls give, if either comparison matched by identity" (seed: u64) {
+  var rng = random.new(seed)
+  (a, b, c) = (Manifest.drawn(edit rng), Manifest.drawn(edit rng), Manifest.drawn(edit rng))
+  first = Comparison.drawn(a, b, edit rng)
+  reached = apply(a, first.taken) catch _ { copy b }
+
+  for (before, after) in [(copy a, copy b), (copy b, copy c), (reached, c)] {
+    second = Comparison.drawn(before, after, edit rng)
+    may_count_as_one = (not first.is_by_identity and not second.is_by_identity)
+      or (before == a and after == b and first.reported == second.reported)
+    if not may_count_as_one {
+      expect after_calls(a, [first.taken + second.taken])
+        == after_calls(a, [first.taken, second.taken])
+    }
+  }
 }
