@@ -14,6 +14,7 @@
 8. Without a matching rule, lists are matched by position, nothing is called moved, and matching costs no time.
 9. A field that has something in it is never left out of a change's values.
 10. Leaving out blank fields only affects the text of a change's values. It makes no difference to which changes are reported, their paths, kinds and order, or what applying them gives.
+11. Applying two comparisons' changes in one call gives what two calls give, if either matched a list by identity. Two that report the same changes in the same manifests may count as one.
 
 ## Other rules
 - Changes come in the order of the record's fields and of a list's positions. In a map or a set they follow the old one's order, and new keys come last.
@@ -45,6 +46,5 @@
 - The items of a list that's matched by identity have no position in their paths, so a rule that skips by position doesn't see them.
 - `apply` finds items by their identities in the manifest that it's given, before it makes any of that comparison's changes. They may come in any order. An item that lacks the named field is left where it is.
 - A move doesn't need the item to be at its old position. A removal needs the item's whole old value, and emptying a list needs its old items in their old order.
-- One comparison's changes can follow another's in one call of `apply`, which finishes with the first before it starts on the second.
-- A change may only be `==` to one from the same two manifests, if any list was matched by identity. Compare their lines to find the same change in other builds.
+- A change may only be `==` to one from a comparison that found the same changes in the same two manifests, if any list was matched by identity. Compare their lines to find the same change in other builds.
 - If the result of `apply` wouldn't fit its type, the error's path gives positions in that result, and not identities.

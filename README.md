@@ -98,6 +98,10 @@ path => path.steps.last() is some(:item(item)) and item.identity == :text("debug
 
 **Applying** needs no matching rule, and takes any selection of the changes. An added or moved item goes right after the nearest staying item before it in the new list, or at the front if there's none. Several that go to one spot keep the new list's order, and all other items, including skipped ones, keep their old order. A moved item keeps the old values of its skipped fields. It's a conflict if the manifest lacks the item to move, change, remove or follow, or already has the one to add.
 
+**Several comparisons' changes can go in one call,** one after another, as in `apply(old, first + second)`. If either matched a list by identity, that gives the same manifest or error as two calls, whatever their rules, and takes about as long. Two kinds of neighbors may count as one comparison, and need a call each to be kept apart:
+- Those that only matched by position. A list that's skipped or doesn't differ isn't matched at all, whatever the rule would say. Their changes are made in order, but a gap or a broken rule is only looked for after the last.
+- Those that report the same changes in the same two manifests.
+
 ## Which types work
 A `data` record needs no extra code. Its fields can be numbers, text, Bools, Chars, times, optionals, lists, arrays, maps, sets, tuples, variants, other records, Boxes, Frozens, refined and distinct types, and anything that's FromText or StandIn, such as a date. A type with anything else, such as a Url or a `json.Tree`, is refused when your program is built.
 
@@ -141,7 +145,7 @@ The main claims are on `Change`, `between` and `with_placements` in changes.stet
 - That leaving out blank fields changes no path (10).
 - That an emptied list, map or set is a single change if none of its items is skipped.
 - That skipping a position never leaves a list with a gap.
-- Applying one comparison's changes after another's. That can go wrong if both compared the same two manifests, with different matching rules (REVIEWS.md).
+- That one call with two comparisons' changes gives what two calls give (11). Comparisons are told apart by a 64-bit hash.
 - With a matching rule: identities and how repeats pair, the `MatchError`, which moves are chosen in a tie, conflicts, and applying only some of the changes.
 
 The tests use generated manifests with every kind of field, and three hand-written models. The one in tests/nested.tests has lists, maps and sets inside one another, matches each list in a random way, skips random paths, and gives each change's whole line, their order, and the result of `apply`. The one in tests/shuffles.tests tries every choice of staying items, and applies every selection of the changes. Others check that how a type prints, a stand-in on a type whose parts can be seen, and the kind of set or map make no difference. The scripts in test/ run manifests with 100,000 layers and as many labels, time 100,000 layers that are matched by digest, and check that two keys with the same text cause a panic. They also check that a program isn't built if its skip rule or matching rule changes state, if it gives `apply` a type that can only be compared, or if it compares a Url.

@@ -14,7 +14,8 @@ data OpenList { old_order: Order, placed: Map<Step, Placement> }
 // They're in the order that they were opened, so each comes after those that hold it.
 type OpenLists = Map<List<Step>, OpenList>
 
-// Returns the tree with the changes made, one comparison's after another's.
+// Returns the tree with one comparison's changes made. Each of its lists has to be in order of
+// position, as it is when it's read from a manifest, and may not be in the result.
 internal fn apply(take tree: Node, wanted: [Change]) -> Node fails ApplyError {
   // Changes that were found with no matching rule are only patched in.
   spec is_by_position = every change in wanted { change.comparison is none }
@@ -25,13 +26,7 @@ internal fn apply(take tree: Node, wanted: [Change]) -> Node fails ApplyError {
 
   if wanted.all(change => change.comparison is none) { return patching.apply(tree, wanted) }
 
-  var root = tree
-  for run in wanted.chunks_by(change => change.comparison) { root = apply_together(root, run) }
-  root
-}
-
-// Every item is named before any is added, removed or moved, since that can renumber the repeats.
-fn apply_together(take tree: Node, wanted: [Change]) -> Node fails ApplyError {
+  // Every item is named before any is added, removed or moved, since that can renumber the repeats.
   var root = tree, lists = OpenLists()
   for change in wanted {
     if not prepare(change, edit root, edit lists) {
@@ -87,8 +82,8 @@ fn open(steps: [Step], field: Text?, edit root: Node, edit lists: OpenLists) -> 
   })
 }
 
-// Puts the items back under their positions. Returns false if one was added without a placement, as
-// when two matching rules' changes are mixed.
+// Puts the items back under their positions. Returns false if one was added without a placement,
+// which takes two comparisons with the same hash.
 fn close(list: OpenList, edit items: Parts) -> Bool {
   if items.any((step, _) => not list.old_order.has(step) and not list.placed.has(step)) {
     return false

@@ -25,8 +25,8 @@ pub type Change {
   internal readonly kept: Kept?,
   // Where an item that's matched by identity was and goes, if it's added, removed or moved.
   internal readonly placement: Box<Placement>? = none,
-  // A hash of the two manifests, if their items were matched by identity. It tells `apply` where
-  // one comparison's changes end and the next one's begin.
+  // A hash of the two manifests and all of their changes, if any list was matched by identity. It
+  // tells `apply` where one comparison's changes end and the next one's begin.
   internal readonly comparison: u64? = none,
 }
   claim (@kind == :moved) == (@kept is none)
@@ -149,14 +149,11 @@ internal fn with_placements(
 
   claim are_the_moves(result, placed)
 
-  hash = fnv.hash_64(after.value.written(), earlier: fnv.hash_64(before.value.written()))
+  manifests = fnv.hash_64(after.value.written(), earlier: fnv.hash_64(before.value.written()))
   found = between(before, after, skip)
-  names_items =
-    not placed.is_empty() or found.any(change => change.path.steps.any(step => step is :item(_)))
-  comparison: u64? = if names_items { hash } else { none }
 
   spec edited = found
-  var all = moves_in(placed, comparison)
+  var all = moves_in(placed)
   spec moves = all
   for at, change in take found {
     invariant all.size == moves.size + at and identical(all[..moves.size], moves)
@@ -165,15 +162,23 @@ internal fn with_placements(
     }
 
     placement = if change.kind is :added | :removed { placed.get(change.path) } else { none }
-    all.push(Change { ..change, placement: placement.map(one => Box.of(one)), comparison })
+    all.push(Change { ..change, placement: placement.map(one => Box.of(one)) })
   }
 
   // The sort is stable, so a move stays ahead of any other change to its item.
   all.sort_by(change => old_order(before, change.path.steps))
+  mark_as_one_comparison(edit all, manifests)
   all
 }
 
-fn moves_in(placed: Map<FieldPath, Placement>, comparison: u64?) -> List<Change> {
+// The hash takes in the changes, since other rules find other ones in the same manifests.
+fn mark_as_one_comparison(edit changes: List<Change>, manifests: u64) {
+  var hash = manifests
+  for change in changes { hash = fnv.hash_64("{change}\n", earlier: hash) }
+  for edit change in changes { change.comparison = hash }
+}
+
+fn moves_in(placed: Map<FieldPath, Placement>) -> List<Change> {
   claim are_the_moves(result, placed) and every change in result { change.kind == :moved }
 
   var moves = List<Change>()
@@ -186,7 +191,6 @@ fn moves_in(placed: Map<FieldPath, Placement>, comparison: u64?) -> List<Change>
       after: "{after}",
       kept: none,
       placement: Box.of(placement),
-      comparison,
     })
   }
 

@@ -63,7 +63,30 @@ pub fn skip_nothing(_path: FieldPath) -> Bool { false }
 // turns `before` into `after`, except at skipped paths. It fails if a change's old value isn't
 // there, or an item to move or to follow, or if the result wouldn't be a valid T, as can happen if
 // some are left out.
+//
+// Several comparisons' changes give what a call for each would. But neighbors count as one if they
+// only matched by position, or found the same changes in the same manifests.
 pub fn apply<T: Patchable>(manifest: T, wanted: [Change]) -> T fails ApplyError {
+  spec is_one_comparison = every change in wanted { change.comparison == wanted[0].comparison }
+  claim if is_one_comparison and apply_one(manifest, wanted) fails _ { fails }
+  claim if is_one_comparison and apply_one(manifest, wanted) returns built {
+    succeeds and identical(result, built)
+  }
+
+  if wanted.all(change => change.comparison == wanted[0].comparison) {
+    return apply_one(manifest, wanted)
+  }
+
+  // The manifest is built after each one, since that's what puts its lists' positions in order,
+  // finds gaps and tests its type's rules.
+  runs = wanted.chunks_by(change => change.comparison)
+  var built = apply_one(manifest, runs[0])
+  for run in runs[1..] { built = apply_one(built, run) }
+  built
+}
+
+// Makes changes that all come from one comparison, or from ones that only matched by position.
+fn apply_one<T: Patchable>(manifest: T, wanted: [Change]) -> T fails ApplyError {
   // It builds the result from the patched tree, and only fails if patching or building does.
   claim if arranging.apply(top_of(manifest), wanted) fails _ { fails }
   claim if arranging.apply(top_of(manifest), wanted) returns patched {

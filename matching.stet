@@ -28,12 +28,16 @@ internal fn between(
 
   var olds = before, news = after, path = FieldPath { steps: [] }
   var placed = Map<FieldPath, Placement>()
-  match_lists(edit olds, edit news, edit path, edit placed, rule, skip)
-  changes.with_placements(olds, news, placed, skip)
+  if match_lists(edit olds, edit news, edit path, edit placed, rule, skip) {
+    changes.with_placements(olds, news, placed, skip)
+  } else {
+    changes.between(olds, news, skip)
+  }
 }
 
 // Names the items of each list at or below `path` that the rule matches by identity, and adds their
-// placements. It leaves alone what's skipped, and what only one of the trees has.
+// placements. It leaves alone what's skipped, and what only one of the trees has. Returns true if
+// there was such a list, even one with nothing to place.
 fn match_lists(
   edit before: Node,
   edit after: Node,
@@ -41,20 +45,23 @@ fn match_lists(
   edit placed: Map<FieldPath, Placement>,
   rule: readonly fn(FieldPath) -> Matching,
   skip: readonly fn(FieldPath) -> Bool,
-) fails MatchError {
+) -> Bool fails MatchError {
   proved require path.steps.size == 0 or not is_hidden(path.steps[..path.steps.size - 1], skip)
   proved require every item, _ in placed { not is_hidden(item.steps, skip) }
   claim if succeeds {
     path == old path and every item, _ in placed { not is_hidden(item.steps, skip) }
   }
 
-  :group(old_shape, olds) = edit before.value else return
-  :group(new_shape, news) = edit after.value else return
-  if old_shape != new_shape or (not path.steps.is_empty() and skip(path)) { return }
+  :group(old_shape, olds) = edit before.value else return false
+  :group(new_shape, news) = edit after.value else return false
+  if old_shape != new_shape or (not path.steps.is_empty() and skip(path)) { return false }
 
+  var has_matched = false
   if old_shape is :list {
-    if olds == news { return }
-    match rule(path) {
+    if olds == news { return false }
+    matching = rule(path)
+    has_matched = matching != :by_position
+    match matching {
       :by_position => {}
       :by_field(name) => match_items(edit olds, edit news, name, path, edit placed, skip)
       :by_item => match_items(edit olds, edit news, none, path, edit placed, skip)
@@ -66,9 +73,14 @@ fn match_lists(
     path.steps.push(step)
 
     // allow(may-not-terminate): each call goes one level down, and naming items adds no levels.
-    match_lists(edit old_part, edit new_part, edit path, edit placed, rule, skip)
+    if match_lists(edit old_part, edit new_part, edit path, edit placed, rule, skip) {
+      has_matched = true
+    }
+
     _ = path.steps.pop()
   }
+
+  has_matched
 }
 
 fn match_items(
