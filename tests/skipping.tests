@@ -1,4 +1,5 @@
-import differ { ApplyError, Change, apply, compare }
+import differ { ApplyError, Change, FieldPath, apply, compare, compare_matching }
+import ./builds
 import ./samples { Layer, Manifest, lines, with_labels, with_layers }
 
 fn compare_except<T: differ.Comparable>(before: T, after: T, skipped: [Str]) -> List<Change> {
@@ -83,4 +84,33 @@ test "skipping a field that a rule ties to another is refused by apply" {
   before = Counted { count: 0, sizes: [] }
   changes = compare_except(before, Counted { count: 1, sizes: [5] }, ["count"])
   expect apply(before, changes) fails ApplyError { reason: :broken_rule(_), .. }
+}
+
+fn skips_debug_and_built(path: FieldPath) -> Bool {
+  path.ends_with_key("built")
+    or (path.steps.last() is some(:item(item)) and item.identity == :text("debug"))
+}
+
+fn clearing(before: builds.Manifest) -> List<Change> {
+  after = builds.Manifest { entry_point: some([]) }
+  compare_matching(before, after, _ => :by_item, skips_debug_and_built)
+}
+
+test "what's cleared is called emptied, and loses its skipped items too" {
+  before = builds.Manifest {
+    entry_point: some(["sh", "debug"]),
+    labels: Map.of_pairs([("built", "1"), ("team", "web")]),
+  }
+
+  expect lines(clearing(before)) == [
+    `emptied entry_point: ["sh", "debug"] -> []`,
+    `emptied labels: {"built": "1", "team": "web"} -> {}`,
+  ]
+
+  expect apply(before, clearing(before)) == builds.Manifest { entry_point: some([]) }
+}
+
+test "clearing what only has skipped items is no change" {
+  before = builds.Manifest { entry_point: some(["debug"]), labels: Map.of_pairs([("built", "1")]) }
+  expect clearing(before).is_empty()
 }
