@@ -114,6 +114,9 @@ internal fn between(
     }
   }
 
+  // What was cleared is never reported as parts that were removed.
+  claim every change in result { not is_inside_empty(change.path.steps, after) }
+
   spec tops = Tops { before, after }
   unskipped = skipping.keep(edits.between(before, after), skip, proof_only(tops))
   var reported = List<Change>()
@@ -145,6 +148,10 @@ internal fn with_placements(
       or any change in result {
         change.kind != :moved and change.path.steps.is_prefix_of(path.steps)
       }
+  }
+
+  claim every change in result {
+    change.kind == :moved or not is_inside_empty(change.path.steps, after)
   }
 
   claim are_the_moves(result, placed)
@@ -270,6 +277,11 @@ spec fn holds_nothing(node: Node?) -> Bool {
     :group(shape, parts) => shape is :list | :map | :set and parts.size == 0
     else => false
   }
+}
+
+// True if the path goes below a value that's empty in this tree.
+spec fn is_inside_empty(steps: [Step], top: Node) -> Bool {
+  any size in 0..steps.size { holds_nothing(node_at(top, steps[..size])) }
 }
 
 // True if there's nothing at the path, or it leads to a field or a whole manifest that's none.

@@ -49,7 +49,7 @@ fn layer_changes(before: List<Layer>?, after: List<Layer>?, skipped: [Place]) ->
   if skipped.has(:layers) or before == after { return [] }
   olds = before else return ["added layers"]
   news = after else return ["removed layers"]
-  if news.is_empty() and not skipped.any(place => place is :layer(at) and at < olds.size) {
+  if news.is_empty() and [0, 1, 2, 3].any(at => at < olds.size and not skipped.has(:layer(at))) {
     return ["emptied layers"]
   }
 
@@ -76,7 +76,8 @@ fn label_changes(
   if skipped.has(:labels) or before == after { return [] }
   olds = before else return ["added labels"]
   news = after else return ["removed labels"]
-  if news.is_empty() and not skipped.any(place => place is :label(name) and olds.has(name.name)) {
+  if news.is_empty()
+      and Name.all.any(name => olds.has(name.name) and not skipped.has(:label(name))) {
     return ["emptied labels"]
   }
 
@@ -96,13 +97,15 @@ fn check(before: Manifest, after: Manifest, skipped: [Place]) {
   expect layer_changes(result.layers, after.layers, skipped).is_empty()
   expect label_changes(result.labels, after.labels, skipped).is_empty()
 
-  // A skipped value is left as it was, unless what holds it came or went.
+  // A skipped value is left as it was, unless what holds it came, went or was emptied.
   if skipped.has(:layers) { expect result.layers == before.layers }
   if skipped.has(:labels) { expect result.labels == before.labels }
   for place in skipped {
     match place {
-      :label(name) if before.labels is some(olds) and after.labels is not none =>
-        expect result.labels is some(labels) and labels.get(name.name) == olds.get(name.name)
+      :label(name) if before.labels is some(olds) and after.labels is not none => {
+        left = if expected.has("emptied labels") { none } else { olds.get(name.name) }
+        expect result.labels is some(labels) and labels.get(name.name) == left
+      }
       :layer(at) | :digest(at) if has_layer(before, at) and has_layer(after, at) =>
         expect result.layers?.get(at) == before.layers?.get(at)
       else => {}

@@ -169,6 +169,10 @@ fn Rules.skipped_among(self, names: [Text], path: Str) -> List<Text> {
   names.filter(name => @skipped.has(path + name))
 }
 
+fn Rules.is_emptied(self, olds: Map<Text, View>, news: Map<Text, View>, path: Str) -> Bool {
+  news.is_empty() and @skipped_among(olds.keys(), path).size < olds.size
+}
+
 fn View.sorted(self) -> View {
   :holder(sort, parts) = self else return self
   names = if sort is :map | :set { parts.keys().sorted() } else { parts.keys() }
@@ -194,7 +198,7 @@ fn expected_lines(before: View, after: View, path: Str, rules: Rules) -> List<Te
   }
 
   (olds, news) = (rules.named(sort, old_parts, path), rules.named(sort, new_parts, path))
-  if news.is_empty() and not olds.any((name, _) => rules.skipped.has(path + name)) {
+  if rules.is_emptied(olds, news, path) {
     return [line("emptied", path, before.shown(), after.shown())]
   }
 
@@ -230,6 +234,7 @@ fn expected_result(before: View, after: View, path: Str, rules: Rules) -> View {
   if rules.skipped.has(path) { return before }
   (:holder(sort, old_parts), :holder(_, new_parts)) = (before, after) else return after
   (olds, news) = (rules.named(sort, old_parts, path), rules.named(sort, new_parts, path))
+  if rules.is_emptied(olds, news, path) { return after }
 
   var parts = Map<Text, View>()
   for name, new_part in news {

@@ -58,8 +58,8 @@ fn subsets<T: Copy + Owned>(items: [T]) -> List<List<T>> {
 fn check(before: List<Text>, after: List<Text>, skipped: [Text]) {
   (olds, news) = (names(before), names(after))
   changes = compare_matching(before, after, _ => :by_item, path => skipped.has(name_at(path)))
-  if changes is [only] and only.kind == :emptied {
-    expect after.is_empty() and not olds.any(name => skipped.has(name))
+  if after.is_empty() and olds.any(name => not skipped.has(name)) {
+    expect changes.map(change => change.kind) == [:emptied]
     expect apply(before, changes).is_empty()
     return
   }
