@@ -15,10 +15,11 @@
 9. A field that has something in it is never left out of a change's values.
 10. Leaving out blank fields only affects the text of a change's values. It makes no difference to which changes are reported, their paths, kinds and order, or what applying them gives.
 11. Applying two comparisons' changes in one call gives what two calls give, if either matched a list by identity. Two that report the same changes in the same manifests may count as one.
+12. A list, map or set that was cleared is never reported as items that were removed.
 
 ## Other rules
 - Changes come in the order of the record's fields and of a list's positions. In a map or a set they follow the old one's order, and new keys come last.
-- A list, map or set that's emptied is one change. If one of its own items is skipped, the others are each reported as removed instead.
+- An emptied change needs the whole old value when it's applied, including any skipped items.
 - An empty list, map or set that gains items has one change for each of them.
 - A list's item, a tuple's part or a map's value that becomes none is altered to `none`, since its position or key is still there. One that was none is altered too, even if it's now empty.
 - A list that's matched by position can't have a gap. So if `layers[1]` is skipped and `layers[2]` is added, applying that change adds both. If `layers[1]` is removed and `layers[2]` is skipped, it removes both. The skipped position still isn't reported.

@@ -47,7 +47,9 @@ added layers[1]: (absent) -> Layer { digest: "app", size: 9 }
 
 **Skipping.** The optional third argument is a rule that's given a path and can't change anything. If it returns true, nothing is reported at that path or below it. `path.ends_with_field(name)` and `path.ends_with_key(key)` cover the usual cases. Skipping doesn't hide secrets: a layer that's added or removed is shown with its skipped fields.
 
-**Applying.** `apply(before, changes)` returns the new manifest. Skipped values stay as they were, unless what holds them came or went (NOTES.md has one more case). You can also apply just some of the changes. It fails with an `ApplyError`, which has a path and a reason, if a change's old value isn't there, if a list would have a gap, or if the result wouldn't fit its type, including its `where` and claims.
+**A list, map or set that's emptied is one `:emptied` change,** even if some of its items are skipped. The change shows the whole old value, and applying it takes the skipped items too. If all of the items are skipped, there's no change.
+
+**Applying.** `apply(before, changes)` returns the new manifest. Skipped values stay as they were, unless what holds them came, went or was emptied (NOTES.md has one more case). You can also apply just some of the changes. It fails with an `ApplyError`, which has a path and a reason, if a change's old value isn't there, if a list would have a gap, or if the result wouldn't fit its type, including its `where` and claims.
 
 ## Saying which layers moved
 `compare_matching` takes a matching rule, and then the optional skip rule. The matching rule is given the path of a list, at any depth, and can't change anything. It answers `:by_position`, `:by_field(name)` or `:by_item`. That field's value, or the whole item, is the item's identity, and items with equal identities are paired and compared inside.
@@ -118,16 +120,17 @@ A stand-in is only used for a distinct or refined type, or a record that keeps i
 Both manifests are first read into one kind of tree, whatever their type, and `apply` builds its result from such a tree. Without a matching rule, the following are proved for trees of any shape and size. The numbers are those of the rules in NOTES.md.
 - **Absent isn't empty (1).** A change shows the old and the new value at its path. It shows one as absent exactly when nothing is there, or when it's a field or a whole manifest that's none. It's called added exactly when it shows no old value, removed when it shows an old value and no new one, and emptied when there was an old value that wasn't none, and the new one is empty.
 - **No difference is missed (2).** Wherever the trees differ, there's a change at that path or above it, unless it's skipped. Each change is a real difference, and none is listed twice or is inside another. A record, list, map or set is only reported whole if it came, went or was emptied, and a variant if it changed case.
+- **What was cleared is never reported as items that were removed (12).** No change is below a value that's empty in the new tree, and a list, map or set is only called emptied if it had an item that isn't skipped.
 - **Equal trees have no changes (3, 4),** whatever order their maps are in.
 - **Nothing is reported at or below a skipped path (5).**
-- **Applying a comparison's changes to the old tree gives the new one (6),** and none of them is refused as a conflict. With skipping, every path that isn't skipped ends up as in the new tree. A skipped value is left exactly as it was, unless what holds it came or went, or it's at a position that only one of the lists has.
+- **Applying a comparison's changes to the old tree gives the new one (6),** and none of them is refused as a conflict. With skipping, every path that isn't skipped ends up as in the new tree. A skipped value is left exactly as it was, unless what holds it came, went or was emptied of something that isn't skipped, or it's at a position that only one of the lists has.
 - **Changes that don't overlap can be applied in any order, and alter nothing else.** They're accepted exactly when the tree has their old values, and the lists, maps or records to hold the new ones. Each new value is then at its path. A change that adds or removes a list's item also covers any skipped positions that have to come or go with it, so those are checked and changed too.
 - **Without a matching rule, nothing is called moved (8).**
 - **A field that has something in it is never counted as blank (9).** One that's marked as optional is blank exactly when it's none (1), and any other when it has nothing in it. This holds with a matching rule too. Marking the optional fields, and writing out the ones that aren't blank, are only tested.
 
 With a matching rule, it's still proved that **nothing is reported at or below a skipped path (5).** For the other rules, three steps are each proved alone. **That `compare_matching` reports every difference and move, and that `apply` then gives the new manifest, is only tested.** The steps are:
 - **As few items move as can (7).** For one list, the items that stay are in the same order in both, and no larger choice of its paired, unskipped items is. So if their order didn't change, none moves. Every other unskipped item gets its true old and new positions, and the nearest staying item to follow.
-- **No unskipped difference is missed (2),** apart from order, once the items have been paired.
+- **No unskipped difference is missed (2),** apart from order, once the items have been paired. Nor is anything then called removed from what was cleared (12).
 - **Placing all of one list's added and moved items puts the unskipped ones in the new list's order (6).** The skipped ones keep their old order, and placing loses or repeats no item.
 
 The main claims are on `Change`, `between` and `with_placements` in changes.stet, `apply` in patching.stet, `between` in placements.stet, `is_blank` in trees.stet, and the functions in proved.stet.
@@ -143,7 +146,6 @@ The main claims are on `Change`, `between` and `with_placements` in changes.stet
 - Reading a manifest into a tree, and building it again. That includes matching lists by position and maps by key, so rule 4 depends on it, as do the others for a whole manifest.
 - How values and paths are written as text, the order of the changes, and an error's path and reason.
 - That leaving out blank fields changes no path (10).
-- That an emptied list, map or set is a single change if none of its items is skipped.
 - That skipping a position never leaves a list with a gap.
 - That one call with two comparisons' changes gives what two calls give (11). Comparisons are told apart by a 64-bit hash.
 - With a matching rule: identities and how repeats pair, the `MatchError`, which moves are chosen in a tie, conflicts, and applying only some of the changes.

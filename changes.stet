@@ -4,7 +4,7 @@ import fnv
 import ./edits { Tops }
 import ./paths { FieldPath, Step }
 import ./placements { Placement }
-import ./places { Route, equal_below, face_at, node_at }
+import ./places { Route, equal_below, face_at, holds_nothing, is_inside_empty, node_at }
 import ./skipping { Kept, is_hidden, lists_unskipped }
 import ./trees { Node, Value }
 
@@ -269,20 +269,6 @@ fn kind_of(before: read Value?, after: read Value?) -> Kind {
 }
 
 spec fn has_a_value(node: Node?) -> Bool { node is some(found) and found.value is not :absent(_) }
-
-spec fn holds_nothing(node: Node?) -> Bool {
-  some(found) = node else return false
-  match found.value {
-    :text(text) => text.size == 0
-    :group(shape, parts) => shape is :list | :map | :set and parts.size == 0
-    else => false
-  }
-}
-
-// True if the path goes below a value that's empty in this tree.
-spec fn is_inside_empty(steps: [Step], top: Node) -> Bool {
-  any size in 0..steps.size { holds_nothing(node_at(top, steps[..size])) }
-}
 
 // True if there's nothing at the path, or it leads to a field or a whole manifest that's none.
 spec fn is_absent(node: Node?, steps: [Step]) -> Bool {

@@ -4,8 +4,8 @@ part proofs/edits
 
 import ./paths { Step }
 import ./places {
-  Route, equal_below, equal_faces, face, face_at, has_room_at, node_at, one_step_further, part_at,
-  same_outside,
+  Route, equal_below, equal_faces, face, face_at, has_room_at, is_inside_empty, node_at,
+  one_step_further, part_at, same_outside,
 }
 import ./trees { Node, Value }
 
@@ -20,12 +20,14 @@ internal spec fn Tops.agree_at(self, steps: [Step]) -> Bool {
   face_at(@before, steps) == face_at(@after, steps)
 }
 
-// True if the trees differ at the edit's path, and its two sides are what they have there.
+// True if the trees differ at the edit's path, and its two sides are what they have there. What was
+// emptied differs as a whole, and not part by part.
 internal spec fn Tops.differ_at(self, found: Edit) -> Bool {
   identical(found.before, node_at(@before, found.steps))
     and identical(found.after, node_at(@after, found.steps))
     and found.before != found.after
     and has_room_at(@before, found.steps)
+    and not is_inside_empty(found.steps, @after)
 }
 
 // True if each edit is a real difference, none overlap, and the trees don't differ anywhere else.

@@ -41,6 +41,20 @@ internal spec fn has_room_at(node: Node?, steps: [Step]) -> Bool {
   steps.size == 0 or face_at(node, steps[..steps.size - 1]) is :holder(_, _)
 }
 
+internal spec fn holds_nothing(node: Node?) -> Bool {
+  some(found) = node else return false
+  match found.value {
+    :text(text) => text.size == 0
+    :group(shape, parts) => shape is :list | :map | :set and parts.size == 0
+    else => false
+  }
+}
+
+// True if the path goes below a value that's empty in this tree.
+internal spec fn is_inside_empty(steps: [Step], top: Node) -> Bool {
+  any size in 0..steps.size { holds_nothing(node_at(top, steps[..size])) }
+}
+
 // True if neither path is at or below the other.
 internal spec fn are_apart(a: [Step], b: [Step]) -> Bool {
   not a.is_prefix_of(b) and not b.is_prefix_of(a)

@@ -11,7 +11,7 @@ import ./paths { FieldPath, Step }
 import ./placements { Order, in_order, is_before }
 import ./places { Route, are_apart, equal_faces, face_at, in_two_legs, node_at, one_step_further }
 import ./skipping {
-  Kept, edits_in, is_hidden, is_reported, is_unskipped_difference, lists_unskipped,
+  Kept, edits_in, is_emptied, is_hidden, is_reported, is_unskipped_difference, lists_unskipped,
 }
 import ./trees { Node }
 
@@ -36,7 +36,7 @@ internal fn round_trip(before: Node, after: Node, skipped: Set<FieldPath>) -> No
   claim every path: Route {
     if succeeds
         and is_hidden(path.steps, asked => skipped.has(asked))
-        and keeps_its_place(path.steps, tops) {
+        and keeps_its_place(path.steps, tops, skipped) {
       identical(node_at(result, path.steps), node_at(before, path.steps))
     }
   }
@@ -51,13 +51,21 @@ internal fn round_trip(before: Node, after: Node, skipped: Set<FieldPath>) -> No
   patched
 }
 
-// True if what holds the value neither came nor went. A label or a field may be in just one of the
-// trees, but a position has to be in both, since a list can't have a gap.
-spec fn keeps_its_place(steps: [Step], tops: Tops) -> Bool {
+// True if what holds the value didn't come or go, and wasn't emptied. A label or a field may be in
+// just one of the trees, but a position has to be in both, since a list can't have a gap.
+spec fn keeps_its_place(steps: [Step], tops: Tops, skipped: Set<FieldPath>) -> Bool {
   in_old = node_at(tops.before, steps) is not none
   in_new = node_at(tops.after, steps) is not none
-  (every size in 0..steps.size { tops.agree_at(steps[..size]) })
-    and if steps.last() is some(:position(_)) { in_old and in_new } else { in_old or in_new }
+  (every size in 0..steps.size {
+    holder = steps[..size]
+    tops.agree_at(holder)
+      and not is_emptied(
+        node_at(tops.before, holder),
+        node_at(tops.after, holder),
+        holder,
+        asked => skipped.has(asked),
+      )
+  }) and if steps.last() is some(:position(_)) { in_old and in_new } else { in_old or in_new }
 }
 
 // `rules` stands for any matching rule, as `skipped` does for any skip rule.

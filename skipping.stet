@@ -2,11 +2,10 @@
 
 part proofs/skipping
 
-import ./edits {
-  Edit, Tops, is_smallest, never_overlap, next_step, step_down, the_rest_agree, times_covered,
-}
+import ./edits { Edit, Tops, is_smallest, never_overlap, the_rest_agree, times_covered }
 import ./paths { FieldPath, Step }
 import ./places { Route, face, part_at }
+import ./trees { Node }
 
 // An edit to report, with the skipped edits that it can't be made without. A list has no gaps, so
 // adding an item takes the new ones before it, and removing an item takes the old ones after it.
@@ -45,15 +44,25 @@ internal spec fn is_unskipped_difference(
 ) -> Bool {
   tops.differ_at(kept.found)
     and not is_hidden(kept.found.steps, skip)
-    and spares_skipped(kept.found, skip)
+    and has_unskipped_cause(kept.found, skip)
     and every needed in kept.needs { tops.differ_at(needed) and fills_gap(needed, kept.found) }
 }
 
-// True unless the edit is of a whole group that still has parts, or that had one which is skipped.
-spec fn spares_skipped(found: Edit, skip: readonly fn(FieldPath) -> Bool) -> Bool {
-  face(found.before) != face(found.after) or every step: Step {
-    part_at(found.after, step) is none
-      and (part_at(found.before, step) is none or not is_hidden(found.steps + [step], skip))
+// An edit of a whole group that's still there has to empty it, of some part that isn't skipped.
+spec fn has_unskipped_cause(found: Edit, skip: readonly fn(FieldPath) -> Bool) -> Bool {
+  face(found.before) != face(found.after)
+    or is_emptied(found.before, found.after, found.steps, skip)
+}
+
+// True if the value at this path is left with no parts, and had one that isn't skipped.
+internal spec fn is_emptied(
+  before: Node?,
+  after: Node?,
+  steps: [Step],
+  skip: readonly fn(FieldPath) -> Bool,
+) -> Bool {
+  (every step: Step { part_at(after, step) is none }) and any step: Step {
+    part_at(before, step) is not none and not is_hidden(steps + [step], skip)
   }
 }
 
@@ -76,12 +85,10 @@ internal fn keep(
   claim lists_unskipped(result, tops, skip)
 
   var kept = List<Kept>(), skipped_additions = List<Edit>()
-  split = split_around_skips(all, skip, tops)
-  spec pieces = split
-  for at, found in take split {
+  for at, found in take all {
     invariant every one in kept { is_unskipped_difference(one, tops, skip) }
     invariant are_additions_to_one_list(skipped_additions, tops)
-    invariant accounts_for(pieces[..at], kept, skipped_additions, skip)
+    invariant accounts_for((old all)[..at], kept, skipped_additions, tops, skip)
 
     proof count_the_last(kept)
     if skipped_additions.last() is some(last) and not are_in_one_list(last, found) {
@@ -89,6 +96,7 @@ internal fn keep(
     }
 
     if not is_skipped(found.steps, skip) {
+      if only_loses_skipped(found, skip, tops) { continue }
       kept.push(Kept { found, needs: replace(edit skipped_additions, []) })
     } else if found.before is none {
       skipped_additions.push(found)
@@ -117,73 +125,29 @@ fn is_skipped(steps: [Step], skip: readonly fn(FieldPath) -> Bool) -> Bool {
   false
 }
 
-// Emptying a list, a map or a set would take its skipped parts too. So if it has any, this replaces
-// that edit with a removal for each part.
-fn split_around_skips(
-  take all: List<Edit>,
+// True if the edit empties a list, a map or a set whose parts are all skipped.
+fn only_loses_skipped(
+  found: Edit,
   skip: readonly fn(FieldPath) -> Bool,
   tops: ProofOnly<Tops>,
-) -> List<Edit> {
-  proved require tops.differ_by(all), every found in all { is_smallest(found) }
-  claim tops.differ_by(result)
-  claim every found in result { spares_skipped(found, skip) }
-
-  // Usually nothing is emptied, and moving every edit to a new list would slow a large comparison.
-  if not all.any(whole => whole.after?.value is some(:group(_, parts)) and parts.is_empty()) {
-    return all
-  }
-
-  var split = List<Edit>()
-  split.reserve(all.size)
-  for at, whole in take all {
-    invariant every found in split { tops.differ_at(found) and spares_skipped(found, skip) }
-    invariant tops.have_added([], split, path => times_covered((old all)[..at], path) > 0)
-
-    removals = removals_for(whole, tops)
-    if removals.any(removal => is_skipped(removal.steps, skip)) {
-      split.append(removals)
-    } else {
-      split.push(whole)
+) -> Bool {
+  proved require tops.differ_at(found), is_smallest(found)
+  claim result or has_unskipped_cause(found, skip)
+  claim every path: Route {
+    if result and found.steps.is_prefix_of(path.steps) {
+      is_hidden(path.steps, skip) or tops.agree_at(path.steps)
     }
-  }
-
-  split
-}
-
-// Returns a removal for each part of the group that the edit empties, if it empties one.
-fn removals_for(whole: Edit, tops: ProofOnly<Tops>) -> List<Edit> {
-  proved require tops.differ_at(whole), is_smallest(whole)
-  claim every found in result { tops.differ_at(found) and found.after is none }
-  claim result.is_empty() or tops.have_added([], result, path => whole.steps.is_prefix_of(path))
-  claim face(whole.before) != face(whole.after) or every step: Step {
-    part_at(whole.before, step) is none or has_edit_at(result, whole.steps + [step])
   }
 
   // `edits.between` only gives an edit whose sides are groups of one kind if the new one is empty.
-  var removals = List<Edit>()
-  if whole.before is some(before)
-      and whole.after is some(after)
-      and before.value is :group(old_shape, parts)
-      and after.value is :group(new_shape, _)
-      and old_shape == new_shape
-      and before.key == after.key {
-    proof the_rest_agree(tops, before, after, whole.steps)
-    for step, part in parts {
-      invariant every found in removals { tops.differ_at(found) and found.after is none }
-      invariant every done, _ in parts {
-        _rest.has(done) or has_edit_at(removals, whole.steps + [done])
-      }
-
-      invariant tops.have_added([], removals, path => {
-        next_step(whole.steps, path) is some(next) and parts.has(next) and not _rest.has(next)
-      })
-
-      proof step_down(tops, whole.steps, step)
-      removals.push(Edit { steps: whole.steps + [step], before: part, after: none })
-    }
-  }
-
-  removals
+  before = found.before else return false
+  after = found.after else return false
+  proof the_rest_agree(tops, before, after, found.steps)
+  before.value is :group(old_shape, parts)
+    and after.value is :group(new_shape, _)
+    and old_shape == new_shape
+    and before.key == after.key
+    and parts.all((step, _) => is_skipped((copy found.steps) + [step], skip))
 }
 
 fn are_in_one_list(a: Edit, b: Edit) -> Bool {

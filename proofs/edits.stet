@@ -6,6 +6,7 @@ spec fn Tops.have(self, before: Node, after: Node, steps: [Step]) -> Bool {
   identical(node_at(@before, steps), before)
     and identical(node_at(@after, steps), after)
     and has_room_at(@before, steps)
+    and not is_inside_empty(steps, @after)
 }
 
 spec fn Tops.differ_at_each(self, edits: [Edit]) -> Bool {

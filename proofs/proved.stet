@@ -28,11 +28,13 @@ proof fn unskipped_paths_are_new(kept: [Kept], tops: Tops, skipped: Set<FieldPat
 proof fn skipped_values_stay(kept: [Kept], tops: Tops, skipped: Set<FieldPath>) {
   require lists_unskipped(kept, tops, asked => skipped.has(asked))
   claim every path: Route {
-    if is_hidden(path.steps, asked => skipped.has(asked)) and keeps_its_place(path.steps, tops) {
+    if is_hidden(path.steps, asked => skipped.has(asked))
+        and keeps_its_place(path.steps, tops, skipped) {
       every found in edits_in(kept) { are_apart(found.steps, path.steps) }
     }
   } by {
-    if is_hidden(path.steps, asked => skipped.has(asked)) and keeps_its_place(path.steps, tops) {
+    if is_hidden(path.steps, asked => skipped.has(asked))
+        and keeps_its_place(path.steps, tops, skipped) {
       prove every one in kept {
         are_apart(one.found.steps, path.steps)
           and every needed in one.needs { are_apart(needed.steps, path.steps) }
@@ -45,7 +47,7 @@ proof fn skipped_values_stay(kept: [Kept], tops: Tops, skipped: Set<FieldPath>) 
 
 proof fn one_change_spares(one: Kept, tops: Tops, skipped: Set<FieldPath>, steps: [Step]) {
   require is_unskipped_difference(one, tops, asked => skipped.has(asked))
-  require is_hidden(steps, asked => skipped.has(asked)), keeps_its_place(steps, tops)
+  require is_hidden(steps, asked => skipped.has(asked)), keeps_its_place(steps, tops, skipped)
   claim are_apart(one.found.steps, steps)
   claim every needed in one.needs { are_apart(needed.steps, steps) }
 

@@ -10,22 +10,22 @@ spec fn are_additions_to_one_list(edits: [Edit], tops: Tops) -> Bool {
   }
 }
 
-// True if each edit that's been seen is either skipped or reported, and none is held twice.
+// True if each difference that's been seen is either skipped or reported, and none is held twice.
 spec fn accounts_for(
   seen: [Edit],
   kept: [Kept],
   waiting: [Edit],
+  tops: Tops,
   skip: readonly fn(FieldPath) -> Bool,
 ) -> Bool {
   every path: Route {
     times = times_covered(seen, path.steps)
     times_covered(edits_in(kept), path.steps) + times_covered(waiting, path.steps) <= times
-      and (times == 0 or is_hidden(path.steps, skip) or is_reported(path.steps, kept))
+      and (times == 0
+        or is_hidden(path.steps, skip)
+        or tops.agree_at(path.steps)
+        or is_reported(path.steps, kept))
   }
-}
-
-spec fn has_edit_at(edits: [Edit], steps: [Step]) -> Bool {
-  any found in edits { found.steps == steps }
 }
 
 proof fn count_the_last(kept: [Kept]) {

@@ -36,5 +36,5 @@ fn main() {
   check("the same", full, full, 0, 0)
   check("all different", full, manifest(2, count), 4 * count, count / 2 + 2 * count)
   check("filled", empty, full, 2 * count, count / 2 + count)
-  check("emptied", full, empty, 2, count / 2 + 1)
+  check("emptied", full, empty, 2, 2)
 }

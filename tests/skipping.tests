@@ -32,11 +32,15 @@ test "the rule isn't asked about the empty path" {
   expect paths(compare(1, 2, _ => true)) == ["altered ."]
 }
 
-test "a skipped label stays when the others are cleared" {
-  before = with_labels([("date", "1"), ("team", "a")])
-  changes = compare(before, with_labels([]), path => path.ends_with_key("date"))
+test "a skipped label goes when the labels are cleared, and stays if any other does" {
+  before = with_labels([("date", "1"), ("team", "a"), ("tier", "b")])
+  cleared = compare(before, with_labels([]), path => path.ends_with_key("date"))
+  expect paths(cleared) == ["emptied labels"]
+  expect apply(before, cleared) == with_labels([])
+
+  changes = compare(before, with_labels([("tier", "b")]), path => path.ends_with_key("date"))
   expect paths(changes) == [`removed labels["team"]`]
-  expect apply(before, changes) == with_labels([("date", "1")])
+  expect apply(before, changes) == with_labels([("date", "1"), ("tier", "b")])
 }
 
 test "losing only a skipped label is no change" {
