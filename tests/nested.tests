@@ -388,3 +388,46 @@ test "one call gives what two calls give, if either comparison matched by identi
     }
   }
 }
+
+// The paths where skipping could affect the answer. Those are the ones that differ, and the items
+// of a list that differs and is matched by identity, since skipping one can change the moves.
+fn paths_that_matter(before: View, after: View, path: Str, rules: Rules) -> List<Text> {
+  if before == after { return [] }
+  (:holder(sort, old_parts), :holder(_, new_parts)) = (before, after) else return [path]
+  (olds, news) = (rules.named(sort, old_parts, path), rules.named(sort, new_parts, path))
+
+  var found: List<Text> = [path]
+  for name in olds.keys() + news.keys().filter(name => not olds.has(name)) {
+    is_paired = olds.has(name) and news.has(name)
+    if is_paired {
+      found += paths_that_matter(olds[name], news[name], path + name, rules)
+    }
+
+    if not is_paired or rules.is_by_identity(sort, path) { found.push(path + name) }
+  }
+
+  found
+}
+
+// A path can be as long as a whole item or key, so asking about all that's inside one is quadratic.
+test "the skip rule is only asked about paths that matter, however much is the same" (seed: u64) {
+  var rng = random.new(seed)
+  before = Manifest.drawn(edit rng)
+  after = Manifest {
+    ..Manifest.drawn(edit rng),
+    layers: before.layers + List<Layer>.drawn(edit rng),
+    labels: before.labels,
+  }
+
+  rules = Rules { skipped: Set(), seed: rng.below(1000) }
+  that_matter = Set.of(paths_that_matter(before.view(), after.view(), "", rules))
+  _ = compare_matching(
+    before,
+    after,
+    list => rules.matching(".{list}"),
+    path => {
+      if not that_matter.has(".{path}") { panic("it was asked about {path}") }
+      false
+    },
+  )
+}
