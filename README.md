@@ -146,8 +146,9 @@ The main claims are on `Change`, `between` and `with_placements` in changes.stet
 - Reading a manifest into a tree, and building it again. That includes matching lists by position and maps by key, so rule 4 depends on it, as do the others for a whole manifest.
 - How values and paths are written as text, the order of the changes, and an error's path and reason.
 - That leaving out blank fields changes no path (10).
+- That the skip rule isn't asked about anything inside a value that's unchanged.
 - That skipping a position never leaves a list with a gap.
 - That one call with two comparisons' changes gives what two calls give (11). Comparisons are told apart by a 64-bit hash.
 - With a matching rule: identities and how repeats pair, the `MatchError`, which moves are chosen in a tie, conflicts, and applying only some of the changes.
 
-The tests use generated manifests with every kind of field, and three hand-written models. The one in tests/nested.tests has lists, maps and sets inside one another, matches each list in a random way, skips random paths, and gives each change's whole line, their order, and the result of `apply`. The one in tests/shuffles.tests tries every choice of staying items, and applies every selection of the changes. Others check that how a type prints, a stand-in on a type whose parts can be seen, and the kind of set or map make no difference. The scripts in test/ run manifests with 100,000 layers and as many labels, time 100,000 layers that are matched by digest, and check that two keys with the same text cause a panic. They also check that a program isn't built if its skip rule or matching rule changes state, if it gives `apply` a type that can only be compared, or if it compares a Url.
+The tests use generated manifests with every kind of field, and three hand-written models. The one in tests/nested.tests has lists, maps and sets inside one another, matches each list in a random way, skips random paths, and gives each change's whole line, their order, and the result of `apply`. The one in tests/shuffles.tests tries every choice of staying items, and applies every selection of the changes. Others check that how a type prints, a stand-in on a type whose parts can be seen, and the kind of set or map make no difference. The scripts in test/ run manifests with 100,000 layers and as many labels, time 100,000 layers that are matched by digest and one of 50,000 files that's matched whole, and check that two keys with the same text cause a panic. They also check that a program isn't built if its skip rule or matching rule changes state, if it gives `apply` a type that can only be compared, or if it compares a Url.

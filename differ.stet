@@ -46,7 +46,7 @@ pub fn compare<T: Comparable>(
 // differs and isn't skipped. Items that are matched by a field, or whole, can be reported as moved.
 // It fails if one of such a list's items lacks the field that the rule names.
 //
-// Here `skip` may also be asked about paths that don't differ.
+// Here `skip` is also asked about each item of such a list, even one that doesn't differ.
 pub fn compare_matching<T: Comparable>(
   before: T,
   after: T,

@@ -5,7 +5,7 @@ import ./failures { MatchError }
 import ./identities { by_identity }
 import ./paths { FieldPath, Step }
 import ./placements { Placement }
-import ./skipping { is_hidden }
+import ./skipping { is_hidden, is_skipped }
 import ./trees { Node, Parts }
 
 // How the items of a list in the old manifest are paired with those in the new one.
@@ -28,7 +28,7 @@ internal fn between(
 
   var olds = before, news = after, path = FieldPath { steps: [] }
   var placed = Map<FieldPath, Placement>()
-  if match_lists(edit olds, edit news, edit path, edit placed, rule, skip) {
+  if match_lists(edit olds, edit news, edit path, 0, edit placed, rule, skip) {
     changes.with_placements(olds, news, placed, skip)
   } else {
     changes.between(olds, news, skip)
@@ -38,15 +38,19 @@ internal fn between(
 // Names the items of each list at or below `path` that the rule matches by identity, and adds their
 // placements. It leaves alone what's skipped, and what only one of the trees has. Returns true if
 // there was such a list, even one with nothing to place.
+//
+// A path can be as long as a whole item, so `skip` is only asked on the way to a list that differs.
+// The first `unskipped` steps have been asked about already.
 fn match_lists(
   edit before: Node,
   edit after: Node,
   edit path: FieldPath,
+  unskipped: Size,
   edit placed: Map<FieldPath, Placement>,
   rule: readonly fn(FieldPath) -> Matching,
   skip: readonly fn(FieldPath) -> Bool,
 ) -> Bool fails MatchError {
-  proved require path.steps.size == 0 or not is_hidden(path.steps[..path.steps.size - 1], skip)
+  proved require unskipped <= path.steps.size, not is_hidden(path.steps[..unskipped], skip)
   proved require every item, _ in placed { not is_hidden(item.steps, skip) }
   claim if succeeds {
     path == old path and every item, _ in placed { not is_hidden(item.steps, skip) }
@@ -54,11 +58,11 @@ fn match_lists(
 
   :group(old_shape, olds) = edit before.value else return false
   :group(new_shape, news) = edit after.value else return false
-  if old_shape != new_shape or (not path.steps.is_empty() and skip(path)) { return false }
+  if old_shape != new_shape { return false }
 
   var has_matched = false
   if old_shape is :list {
-    if olds == news { return false }
+    if olds == news or is_skipped(path.steps, skip, unskipped) { return false }
     matching = rule(path)
     has_matched = matching != :by_position
     match matching {
@@ -68,12 +72,13 @@ fn match_lists(
     }
   }
 
+  asked = if old_shape is :list { path.steps.size } else { unskipped }
   for step, edit old_part in olds {
     edit new_part = news.get(step) else continue
     path.steps.push(step)
 
     // allow(may-not-terminate): each call goes one level down, and naming items adds no levels.
-    if match_lists(edit old_part, edit new_part, edit path, edit placed, rule, skip) {
+    if match_lists(edit old_part, edit new_part, edit path, asked, edit placed, rule, skip) {
       has_matched = true
     }
 
