@@ -2,10 +2,11 @@
 // another. The model is written from SPEC.md and NOTES.md, and shares no code with the package. It
 // gives each change's whole line, the lines' order, and the manifest that applying them leaves.
 
-import differ { Change, Matching, apply, compare, compare_matching }
+import differ { Change, FieldPath, Matching, apply, compare, compare_matching }
 import fnv
 import random { Rng }
 import type_parts { Optional }
+import ./builds { outcome }
 import ./samples { lines }
 import ./shuffles { rearranged, staying }
 
@@ -430,4 +431,55 @@ test "the skip rule is only asked about paths that matter, however much is the s
       false
     },
   )
+}
+
+fn values_by_path(value: View, path: Str, rules: Rules) -> Map<Text, View> {
+  var found = Map<Text, View>.of_pairs([(copy path, copy value)])
+  :holder(sort, parts) = value else return found
+  for name, part in rules.named(sort, parts, path) {
+    for below, inner in values_by_path(part, path + name, rules) { found[below] = inner }
+  }
+
+  found
+}
+
+// The path of the nearest staying item before the one that the change adds or moves.
+fn item_to_follow(
+  change: Change,
+  olds: Map<Text, View>,
+  news: Map<Text, View>,
+  rules: Rules,
+) -> Text? {
+  position = try change.new_position()
+  list = ".{FieldPath { steps: change.path.steps[..change.path.steps.size - 1] }}"
+  (:holder(_, old_items), :holder(_, new_items)) = (olds[list], news[list]) else never
+  new_names = rules.named(:list, new_items, list).keys()
+  stays = staying(rules.named(:list, old_items, list).keys(), new_names, [])
+  list + try new_names[..position].last_where(name => stays.has(name))
+}
+
+test "a conflict's cause is true of the manifest, and is given whenever it's true" (seed: u64) {
+  var rng = random.new(seed)
+  (before, after) = (Manifest.drawn(edit rng), Manifest.drawn(edit rng))
+  rules = Rules { skipped: Set(), seed: rng.below(1000) }
+  olds = values_by_path(before.view(), "", rules)
+  news = values_by_path(after.view(), "", rules)
+
+  for target in [copy after, Manifest.drawn(edit rng)] {
+    values = values_by_path(target.view(), "", rules)
+    for change in rules.changes(before, after) {
+      path = ".{change.path}"
+      has_value = values.get(path) is some(value) and (value is not :unset or path.ends_with("]"))
+      answer = outcome(target, [change])
+      said = answer.trim_prefix("can't apply the changes at {change.path}: ")
+      if item_to_follow(change, olds, news, rules) is some(item) and not values.has(item) {
+        expect said == "it follows {item.trim_prefix(".")}, which the manifest doesn't have"
+      } else if change.kind == :added and has_value {
+        expect said == "the manifest already has a value there"
+      } else {
+        expect said is "applied" | "the manifest doesn't have the change's old value there"
+          or said.ends_with("the list would have a gap there")
+      }
+    }
+  }
 }
