@@ -47,5 +47,6 @@
 - The items of a list that's matched by identity have no position in their paths, so a rule that skips by position doesn't see them.
 - `apply` finds items by their identities in the manifest that it's given, before it makes any of that comparison's changes. They may come in any order. An item that lacks the named field is left where it is.
 - A move doesn't need the item to be at its old position. A removal needs the item's whole old value, and emptying a list needs its old items in their old order.
+- A missing item to follow is the cause that's given for a change's conflict, even if there's another, such as that the whole list is missing.
 - A change may only be `==` to one from a comparison that found the same changes in the same two manifests, if any list was matched by identity. Compare their lines to find the same change in other builds.
 - If the result of `apply` wouldn't fit its type, the error's path gives positions in that result, and not identities.

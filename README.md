@@ -49,7 +49,13 @@ added layers[1]: (absent) -> Layer { digest: "app", size: 9 }
 
 **A list, map or set that's emptied is one `:emptied` change,** even if some of its items are skipped. The change shows the whole old value, and applying it takes the skipped items too. If all of the items are skipped, there's no change.
 
-**Applying.** `apply(before, changes)` returns the new manifest. Skipped values stay as they were, unless what holds them came, went or was emptied (NOTES.md has one more case). You can also apply just some of the changes. It fails with an `ApplyError`, which has a path and a reason, if a change's old value isn't there, if a list would have a gap, or if the result wouldn't fit its type, including its `where` and claims.
+**Applying.** `apply(before, changes)` returns the new manifest. Skipped values stay as they were, unless what holds them came, went or was emptied (NOTES.md has one more case). You can also apply just some of the changes. It fails with an `ApplyError`, which has a path and a reason, if there's a conflict, if a list would have a gap, or if the result wouldn't fit its type, including its `where` and claims. A conflict's reason is `:conflict`, and its `cause` and text say what to mend:
+
+| Cause | The error's text ends |
+|-|-|
+| `:has_value` | `the manifest already has a value there`, where one was to be added |
+| `:no_item_to_follow(path)` | `it follows layers[digest="libs"], which the manifest doesn't have` (see below) |
+| `:no_old_value` | `the manifest doesn't have the change's old value there`, for any other conflict |
 
 ## Saying which layers moved
 `compare_matching` takes a matching rule, and then the optional skip rule. The matching rule is given the path of a list, at any depth, and can't change anything. It answers `:by_position`, `:by_field(name)` or `:by_item`. That field's value, or the whole item, is the item's identity, and items with equal identities are paired and compared inside.
@@ -144,7 +150,7 @@ The main claims are on `Change`, `between` and `with_placements` in changes.stet
 
 **Only tested.**
 - Reading a manifest into a tree, and building it again. That includes matching lists by position and maps by key, so rule 4 depends on it, as do the others for a whole manifest.
-- How values and paths are written as text, the order of the changes, and an error's path and reason.
+- How values and paths are written as text, the order of the changes, and an error's path, reason and cause.
 - That leaving out blank fields changes no path (10).
 - That the skip rule isn't asked about anything inside a value that's unchanged.
 - That skipping a position never leaves a list with a gap.

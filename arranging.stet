@@ -1,7 +1,7 @@
 // Makes changes that find a list's items by identity, and puts those items in order.
 
 import ./changes { Change }
-import ./failures { ApplyError }
+import ./failures { ApplyError, Cause }
 import ./identities { by_identity }
 import ./patching
 import ./paths { FieldPath, Step }
@@ -30,7 +30,7 @@ internal fn apply(take tree: Node, wanted: [Change]) -> Node fails ApplyError {
   var root = tree, lists = OpenLists()
   for change in wanted {
     if not prepare(change, edit root, edit lists) {
-      fail ApplyError { path: change.path, reason: :conflict }
+      fail ApplyError { path: change.path, reason: :conflict, cause: cause_of(change, lists) }
     }
   }
 
@@ -72,6 +72,14 @@ fn prepare(change: Change, edit root: Node, edit lists: OpenLists) -> Bool {
   }
 
   true
+}
+
+// Says why the change couldn't be prepared. If its list is missing, so is any item to follow.
+fn cause_of(change: Change, lists: OpenLists) -> Cause {
+  follows = change.placement?.follows else return :no_old_value
+  list = change.path.steps[..change.path.steps.size - 1]
+  if lists.get(list) is some(opened) and opened.old_order.has(follows) { return :no_old_value }
+  :no_item_to_follow(FieldPath { steps: list + [follows] })
 }
 
 fn open(steps: [Step], field: Text?, edit root: Node, edit lists: OpenLists) -> Bool {

@@ -242,9 +242,8 @@ fn describe(take kept: Kept) -> Change {
     == (has_a_value(kept.found.before) and holds_nothing(kept.found.after))
 
   found = kept.found
-  is_field = found.steps.last() is none | some(:field(_))
-  before = present(found.before, is_field)
-  after = present(found.after, is_field)
+  before = present(found.before, found.steps)
+  after = present(found.after, found.steps)
 
   Change {
     path: FieldPath { steps: found.steps },
@@ -257,8 +256,11 @@ fn describe(take kept: Kept) -> Change {
 
 // A field that's none is absent. An item or an entry that's none still takes up its position or
 // its key, so it's present, with the value `none`.
-fn present(node: Node?, is_field: Bool) -> read Value? {
+internal fn present(node: Node?, steps: [Step]) -> read Value? {
+  from node
+
   some(found) = node else return none
+  is_field = steps.last() is none | some(:field(_))
   if is_field and found.value is :absent(0) { none } else { found.value }
 }
 

@@ -26,6 +26,7 @@ pub type Matching = matching.Matching
 pub type MatchError = failures.MatchError
 pub type ApplyError = failures.ApplyError
 pub type Reason = failures.Reason
+pub type Cause = failures.Cause
 
 // Returns the differences between two manifests. Lists are matched by position, and maps by key.
 //
@@ -61,8 +62,8 @@ pub fn skip_nothing(_path: FieldPath) -> Bool { false }
 
 // Returns the manifest with the changes made, in order. Given what a comparison returned, that
 // turns `before` into `after`, except at skipped paths. It fails if a change's old value isn't
-// there, or an item to move or to follow, or if the result wouldn't be a valid T, as can happen if
-// some are left out.
+// there, or an item to move or to follow, if an addition finds a value there already, or if the
+// result wouldn't be a valid T, as can happen if some are left out.
 //
 // Several comparisons' changes give what a call for each would. But neighbors count as one if they
 // only matched by position, or found the same changes in the same manifests.

@@ -103,6 +103,7 @@ test "a value that breaks its type's rule is refused, with the rule and the path
   expect List<Port>.from_tree([80, 0].to_tree()) fails ApplyError {
     path: FieldPath { steps: [:position(1)] },
     reason: :broken_rule(_),
+    cause: _,
   }
 }
 

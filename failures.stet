@@ -12,17 +12,30 @@ MatchError is Shown {
 }
 
 pub type Reason =
-  | conflict           // The manifest lacks the change's old value, or the item that it follows.
+  | conflict           // The manifest isn't as a change expects. The error's cause says how.
   | wrong_type         // The changes came from manifests of another type.
   | gap                // A list would have a later position but not this one.
   | broken_rule(Text)  // The value would break its type's `where` or claim, which is quoted.
 
-pub data ApplyError { path: FieldPath, reason: Reason }
+pub type Cause =
+  | no_old_value                  // It lacks the change's old value, or what would hold it.
+  | has_value                     // It already has a value where one is added.
+  | no_item_to_follow(FieldPath)  // It lacks this item, which an added or moved one goes after.
+
+pub data ApplyError {
+  path: FieldPath,
+  reason: Reason,
+  cause: Cause = :no_old_value,  // It only means something if the reason is a conflict.
+}
 
 ApplyError is Shown {
   fn text(self) -> Text {
     why = match @reason {
-      :conflict => "the manifest doesn't have the change's old value there"
+      :conflict => match @cause {
+        :no_old_value => "the manifest doesn't have the change's old value there"
+        :has_value => "the manifest already has a value there"
+        :no_item_to_follow(item) => "it follows {item}, which the manifest doesn't have"
+      }
       :wrong_type => "the value isn't of the type that the manifest has there"
       :gap => "the list would have a gap there"
       :broken_rule(rule) => "the value would break a rule: {rule}"

@@ -1,6 +1,6 @@
 // One call of `apply` that's given several comparisons' changes does as a call for each would.
 
-import differ { ApplyError, Change, apply, compare, compare_matching }
+import differ { Change, apply, compare, compare_matching }
 import ./builds { Layer, Manifest, by_digest, layers, outcome }
 import ./samples { lines }
 
@@ -29,11 +29,7 @@ test "the next comparison doesn't close a gap" {
 test "two matching rules don't add a layer twice" {
   whole = compare_matching(layers("app"), layers("base app"), _ => :by_item)
   expect outcome(layers("app"), matched("app", "base app") + whole)
-    .starts_with(`can't apply the changes at layers[Layer { digest: "base", size: 1 }]: `)
-  expect apply(layers("app"), matched("app", "base app") + whole) fails ApplyError {
-    reason: :conflict,
-    ..,
-  }
+    == `can't apply the changes at layers[Layer { digest: "base", size: 1 }]: the manifest already has a value there`
 }
 
 test "two comparisons of the same manifests can each bring a part" {
