@@ -27,7 +27,6 @@
 - A set's members are matched by value, in a SortedSet or a BitSet too. An array, a Deque or a Heap is a list. So are bytes, so each byte that differs is a change, and takes about 230 bytes of memory in each manifest.
 - Blank fields are left out of a record that's a map's key or a set's member too, where that's shown in a value and not in a path.
 - A field is blank if what it's compared as is blank, so that goes for a Box, a distinct type or a stand-in that holds none or an empty value. A field that's `some(none)` or `()` is shown.
-- Text is shown in quotes, with escapes for characters that aren't safe to print.
 - A Decimal is compared and shown by all of its digits, however its type prints.
 - All NaNs count as the same, and so do 0.0 and -0.0. `apply` returns the ordinary NaN and 0.0 for them, even in a field that didn't change.
 - A FromText type is compared as its text, even if it's a record.

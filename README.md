@@ -39,6 +39,8 @@ demo/main.stet is a longer example. Build it with `stet build demo/main.stet -o 
 
 A path prints as `layers[2].digest` or `labels["team"]`, and its `steps` are there to match on.
 
+**Text is shown in quotes,** in values and in paths. Characters that aren't safe to print are escaped, and so are the invisible U+00AD, U+200B to U+200D, U+2060 and U+FEFF, as in `"web\u{200b}"`. Different characters can still look alike, such as a Latin and a Cyrillic "a", so a change's two values may look the same on screen.
+
 **Blank fields are left out** of any record in a change's old or new value. Those are the fields that are none, or an empty text, list, map or set. So a layer with no URLs, notes or comment reads:
 ```
 added layers[1]: (absent) -> Layer { digest: "app", size: 9 }

@@ -67,7 +67,8 @@ pub fn FieldPath.ends_with_key(self, key: Str) -> Bool {
   @steps.last() is some(:key(last)) and last == key
 }
 
-// Labels come from outside, so a quoted one can't end its quotes, start a line or move the cursor.
+// Labels come from outside, so a quoted one can't end its quotes, start a line, move the cursor or
+// hide an invisible character.
 internal fn quoted(text: Str) -> Text {
   var out = "\""
   for c in text.chars {
@@ -75,10 +76,15 @@ internal fn quoted(text: Str) -> Text {
       '"' | '\\' => out.add("\\{c}")
       '\n' => out.add("\\n")
       '\t' => out.add("\\t")
-      _ if c.is_unsafe_to_print() => out.add("\\u\{{Int(c).hex(1)}}")
+      _ if c.is_unsafe_to_print() or is_invisible(c) => out.add("\\u\{{Int(c).hex(1)}}")
       _ => out.push_char(c)
     }
   }
 
   out + "\""
+}
+
+// The soft hyphen, the zero-width space and joiners, the word joiner and the byte order mark.
+fn is_invisible(c: Char) -> Bool {
+  c is '\u{ad}' | '\u{200b}'..='\u{200d}' | '\u{2060}' | '\u{feff}'
 }
