@@ -1,7 +1,7 @@
 # Notes
 
 ## Open questions
-- **Should an optional field that's present but empty be left out of a record that's shown whole?** The ticket on blank fields leaves out both none and empty, but then a config whose entry point was cleared would read just like one that has none, which rule 1 forbids. So that one is still shown, as in `Config { entry_point: [] }`. An empty field that can't be none is left out. Leaving out both would need an exception to rule 1.
+There are none.
 
 ## Rules that must always hold
 1. A field that's missing is never taken for one that's empty, and a field that was cleared is never reported as removed.
@@ -25,6 +25,7 @@
 - A list that's matched by position can't have a gap. So if `layers[1]` is skipped and `layers[2]` is added, applying that change adds both. If `layers[1]` is removed and `layers[2]` is skipped, it removes both. The skipped position still isn't reported.
 - A variant that changes case is one change. Within one case, its values are compared as fields.
 - A set's members are matched by value, in a SortedSet or a BitSet too. An array, a Deque or a Heap is a list. So are bytes, so each byte that differs is a change, and takes about 230 bytes of memory in each manifest.
+- An optional field that's present but empty stays shown in a whole record, as in `Config { entry_point: [] }`. An empty field that can't be none is left out.
 - Blank fields are left out of a record that's a map's key or a set's member too, where that's shown in a value and not in a path.
 - A field is blank if what it's compared as is blank, so that goes for a Box, a distinct type or a stand-in that holds none or an empty value. A field that's `some(none)` or `()` is shown.
 - A Decimal is compared and shown by all of its digits, however its type prints.

@@ -108,12 +108,16 @@ path => path.steps.last() is some(:item(item)) and item.identity == :text("debug
 
 **Applying** needs no matching rule, and takes any selection of the changes. An added or moved item goes right after the nearest staying item before it in the new list, or at the front if there's none. Several that go to one spot keep the new list's order, and all other items, including skipped ones, keep their old order. A moved item keeps the old values of its skipped fields. It's a conflict if the manifest lacks the item to move, change, remove or follow, or already has the one to add.
 
+**Give one call all of the changes that you want from a comparison.** Applying them one call at a time can reorder layers, with no error, or fail. From base, app to base, libs, conf, app, matched by digest, it gives base, conf, libs, app, since each new layer goes right after base. It also fails on a list that loses its last two positions, or its second and third `pad`.
+
 **Several comparisons' changes can go in one call,** one after another, as in `apply(old, first + second)`. If either matched a list by identity, that gives the same manifest or error as two calls, whatever their rules, and takes about as long. Two kinds of neighbors may count as one comparison, and need a call each to be kept apart:
 - Those that only matched by position. A list that's skipped or doesn't differ isn't matched at all, whatever the rule would say. Their changes are made in order, but a gap or a broken rule is only looked for after the last.
 - Those that report the same changes in the same two manifests.
 
 ## Which types work
 A `data` record needs no extra code. Its fields can be numbers, text, Bools, Chars, times, optionals, lists, arrays, maps, sets, tuples, variants, other records, Boxes, Frozens, refined and distinct types, and anything that's FromText or StandIn, such as a date. A type with anything else, such as a Url or a `json.Tree`, is refused when your program is built.
+
+**A shared value costs memory for each path that leads to it,** since a Frozen is read again each time. If each package in a manifest shares all of the earlier ones as its dependencies, the memory doubles with each package, and 20 take about 1.5 GB.
 
 A record with private fields has to lend them, as does one that skips a field for another library, such as Json. The second line is only needed for `apply`.
 ```stet
