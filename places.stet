@@ -118,7 +118,7 @@ proof fn equal_faces_from(a: Node, b: Node, at: Route, here: Node) {
     prove every step: Step { parts.get(step) == part_at(node_at(b, at.steps), step) } by {
       next = Route { steps: at.steps + [step] }
       one_step_further(a, at.steps, step)
-      one_step_further(b, at.steps, step)
+      one_step_further(b, at.steps, step)  // Both trees take the same step.
       prove face_at(a, next.steps) == face_at(b, next.steps)
       if parts.get(step) is some(part) { equal_faces_from(a, b, next, part) }
     }

@@ -56,6 +56,8 @@ proof fn one_more_edit(was: Node, root: Node, start: Node, done: [Edit], next: E
   if never_overlap(done + [next]) {
     next_is_apart(done, next)
     still_fits(was, start, done, next)
+
+    // The earlier edits are still made, since this one is apart from them.
     prove every found in done { identical(node_at(root, found.steps), found.after) } by {
       other_paths_are_left(was, root, next.steps, found.steps)
     }

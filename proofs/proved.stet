@@ -51,6 +51,8 @@ proof fn one_change_spares(one: Kept, tops: Tops, skipped: Set<FieldPath>, steps
   claim are_apart(one.found.steps, steps)
   claim every needed in one.needs { are_apart(needed.steps, steps) }
 
+  // A change above the value would be to a holder that both trees have, so it would have emptied
+  // it.
   above = one.found.steps
   if above.is_prefix_of(steps) {
     next = steps[above.size]
