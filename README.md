@@ -150,7 +150,7 @@ The main claims are on `Change`, `between` and `with_placements` in changes.stet
 **Where the proofs stop.**
 - They're about calls that return, and don't rule out a panic. NOTES.md has the one that's known.
 - They cover a skip rule or a matching rule that depends only on its path, and not one that reads the clock, say.
-- That `compare` and `apply` hand the manifests' trees to the proved code, and use its answer, is only proved for this project's own manifest types. Their code is the same for every type. For `compare_matching` it's only tested.
+- That `compare`, and `apply` with one comparison's changes, hand the manifests' trees to the proved code, and use its answer, is only proved for this project's own manifest types. Their code is the same for every type. For `compare_matching` it's only tested.
 
 **Checked on every call.** `apply` tests its result against the type's own `where` and claims, and refuses a list with a gap, or a key that isn't the one in its path.
 
@@ -163,4 +163,4 @@ The main claims are on `Change`, `between` and `with_placements` in changes.stet
 - That one call with two comparisons' changes gives what two calls give (11). Comparisons are told apart by a 64-bit hash.
 - With a matching rule: identities and how repeats pair, the `MatchError`, which moves are chosen in a tie, conflicts, and applying only some of the changes.
 
-The tests use generated manifests with every kind of field, and three hand-written models. The one in tests/nested.tests has lists, maps and sets inside one another, matches each list in a random way, skips random paths, and gives each change's whole line, their order, and the result of `apply`. The one in tests/shuffles.tests tries every choice of staying items, and applies every selection of the changes. Others check that how a type prints, a stand-in on a type whose parts can be seen, and the kind of set or map make no difference. The scripts in test/ run manifests with 100,000 layers and as many labels, time 100,000 layers that are matched by digest and one of 50,000 files that's matched whole, and check that two keys with the same text cause a panic. They also check that a program isn't built if its skip rule or matching rule changes state, if it gives `apply` a type that can only be compared, or if it compares a Url.
+The tests use generated manifests with every kind of field, and three hand-written models. The one in tests/nested.tests has lists, maps and sets inside one another, matches each list in a random way, skips random paths, and gives each change's whole line, their order, the result of `apply` and a conflict's cause. That file also checks one call against two, for drawn pairs of comparisons. The one in tests/shuffles.tests tries every choice of staying items, and applies every selection of the changes. Others check that how a type prints, a stand-in on a type whose parts can be seen, and the kind of set or map make no difference. The scripts in test/ run manifests with 100,000 layers and as many labels, time 100,000 layers that are matched by digest and one of 50,000 files that's matched whole, and check that two keys with the same text cause a panic. They also check that a program isn't built if its skip rule or matching rule changes state, if it gives `apply` a type that can only be compared, or if it compares a Url.

@@ -39,7 +39,11 @@ fn main() {
 
   var shuffled = numbered(count / 2), rng = random.new(1)
   rng.shuffle(edit shuffled.layers)
-  _ = round_trip("half replaced, and shuffled", full, shuffled)
+  there = round_trip("half replaced, and shuffled", full, shuffled)
+  if differ.apply(full, there + differ.compare(shuffled, full)) != full {
+    panic("going there and back in one call gave another manifest")
+  }
+
   _ = round_trip("filled", Manifest { layers: [] }, full)
   _ = round_trip("emptied", full, Manifest { layers: [] })
 }
