@@ -132,7 +132,7 @@ A stand-in is only used for a distinct or refined type, or a record that keeps i
 Both manifests are first read into one kind of tree, whatever their type, and `apply` builds its result from such a tree. Without a matching rule, the following are proved for trees of any shape and size. The numbers are those of the rules in NOTES.md.
 - **Absent isn't empty (1).** A change shows the old and the new value at its path. It shows one as absent exactly when nothing is there, or when it's a field or a whole manifest that's none. It's called added exactly when it shows no old value, removed when it shows an old value and no new one, and emptied when there was an old value that wasn't none, and the new one is empty.
 - **No difference is missed (2).** Wherever the trees differ, there's a change at that path or above it, unless it's skipped. Each change is a real difference, and none is listed twice or is inside another. A record, list, map or set is only reported whole if it came, went or was emptied, and a variant if it changed case.
-- **What was cleared is never reported as items that were removed (12).** No change is below a value that's empty in the new tree, and a list, map or set is only called emptied if it had an item that isn't skipped.
+- **What was cleared is never reported as items that were removed (1).** No change is below a value that's empty in the new tree, and a list, map or set is only called emptied if it had an item that isn't skipped.
 - **Equal trees have no changes (3, 4),** whatever order their maps are in.
 - **Nothing is reported at or below a skipped path (5).**
 - **Applying a comparison's changes to the old tree gives the new one (6),** and none of them is refused as a conflict. With skipping, every path that isn't skipped ends up as in the new tree. A skipped value is left exactly as it was, unless what holds it came, went or was emptied of something that isn't skipped, or it's at a position that only one of the lists has.
@@ -142,7 +142,7 @@ Both manifests are first read into one kind of tree, whatever their type, and `a
 
 With a matching rule, it's still proved that **nothing is reported at or below a skipped path (5).** For the other rules, three steps are each proved alone. **That `compare_matching` reports every difference and move, and that `apply` then gives the new manifest, is only tested.** The steps are:
 - **As few items move as can (7).** For one list, the items that stay are in the same order in both, and no larger choice of its paired, unskipped items is. So if their order didn't change, none moves. Every other unskipped item gets its true old and new positions, and the nearest staying item to follow.
-- **No unskipped difference is missed (2),** apart from order, once the items have been paired. Nor is anything then called removed from what was cleared (12).
+- **No unskipped difference is missed (2),** apart from order, once the items have been paired. Nor is anything then called removed from what was cleared (1).
 - **Placing all of one list's added and moved items puts the unskipped ones in the new list's order (6).** The skipped ones keep their old order, and placing loses or repeats no item.
 
 The main claims are on `Change`, `between` and `with_placements` in changes.stet, `apply` in patching.stet, `between` in placements.stet, `is_blank` in trees.stet, and the functions in proved.stet.
@@ -157,10 +157,10 @@ The main claims are on `Change`, `between` and `with_placements` in changes.stet
 **Only tested.**
 - Reading a manifest into a tree, and building it again. That includes matching lists by position and maps by key, so rule 4 depends on it, as do the others for a whole manifest.
 - How values and paths are written as text, the order of the changes, and an error's path, reason and cause.
-- That leaving out blank fields changes no path (10).
+- That leaving out blank fields changes no path.
 - That the skip rule isn't asked about anything inside a value that's unchanged.
 - That skipping a position never leaves a list with a gap.
-- That one call with two comparisons' changes gives what two calls give (11). Comparisons are told apart by a 64-bit hash.
+- That one call with two comparisons' changes gives what two calls give (10). Comparisons are told apart by a 64-bit hash.
 - With a matching rule: identities and how repeats pair, the `MatchError`, which moves are chosen in a tie, conflicts, and applying only some of the changes.
 
 The tests use generated manifests with every kind of field, and three hand-written models. The one in tests/nested.tests has lists, maps and sets inside one another, matches each list in a random way, skips random paths, and gives each change's whole line, their order, the result of `apply` and a conflict's cause. That file also checks one call against two, for drawn pairs of comparisons. The one in tests/shuffles.tests tries every choice of staying items, and applies every selection of the changes. Others check that how a type prints, a stand-in on a type whose parts can be seen, and the kind of set or map make no difference. The scripts in test/ run manifests with 100,000 layers and as many labels, time 100,000 layers that are matched by digest and one of 50,000 files that's matched whole, and check that two keys with the same text cause a panic. They also check that a program isn't built if its skip rule or matching rule changes state, if it gives `apply` a type that can only be compared, or if it compares a Url.
