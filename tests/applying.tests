@@ -1,6 +1,6 @@
-import differ { ApplyError, Comparable, Patchable, apply, compare }
+import differ { ApplyError, Comparable, Patchable, apply, compare, compare_matching }
 import ./builds { outcome }
-import ./samples { Manifest, with_labels, with_layers }
+import ./samples { Manifest, lines, with_labels, with_layers }
 
 test "the changes turn the old manifest into the new one" (a: Manifest, b: Manifest) {
   expect apply(a, compare(a, b)) == b
@@ -64,6 +64,26 @@ test "a type's rule is tested once all the changes are made" {
   expect apply(before, changes) == after
   expect outcome(before, changes[..1])
     == "can't apply the changes at spans[0]: the value would break a rule: can't end before it starts"
+}
+
+data Range { name: Text, low: Int, high: Int } where low <= high, "can't end before it starts"
+data Limits { ranges: List<Range> }
+
+test "a broken rule's path gives the item's position in the result, and not its identity" {
+  before = Limits { ranges: [Range { name: "web", low: 1, high: 2 }] }
+  after = Limits {
+    ranges: [Range { name: "db", low: 3, high: 4 }, Range { name: "web", low: 5, high: 6 }],
+  }
+
+  changes =
+    compare_matching(before, after, _ => :by_field("name"), path => path.ends_with_field("high"))
+  expect lines(changes) == [
+    `altered ranges[name="web"].low: 1 -> 5`,
+    `added ranges[name="db"] at 0: (absent) -> Range { name: "db", low: 3, high: 4 }`,
+  ]
+
+  expect outcome(before, changes)
+    == "can't apply the changes at ranges[1]: the value would break a rule: can't end before it starts"
 }
 
 type Sizes { first: Int, second: Int }

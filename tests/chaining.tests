@@ -84,3 +84,22 @@ test "a type's rule is tested after each comparison" {
   expect outcome(a, removal + compare_matching(b, c, _ => :by_item))
     == "can't apply the changes at .: the value would break a rule: must have a step"
 }
+
+test "a comparison's changes can come again after another's" {
+  there = matched("base libs app", "base app libs fix")
+  back = matched("base app libs fix", "base libs app")
+  expect apply(layers("base libs app"), there + back + there) == layers("base app libs fix")
+}
+
+test "comparisons by position count as one, so the second can fill the first one's gap" {
+  base = layers("base")
+  first = compare(base, layers("base libs app")).filter(change => "{change.path}" == "layers[2]")
+  expect outcome(base, first) == gap
+  expect apply(base, first + compare(base, layers("base libs"))) == layers("base libs app")
+}
+
+test "a call for each change of one comparison can reorder layers, as README.md warns" {
+  var manifest = layers("base app")
+  for change in matched("base app", "base libs conf app") { manifest = apply(manifest, [change]) }
+  expect manifest == layers("base conf libs app")
+}

@@ -39,3 +39,20 @@ test "an entry that was none isn't an addition" {
   expect outcome(lists[2], compare(lists[0], lists[1]))
     == "can't apply the changes at [0]: the manifest doesn't have the change's old value there"
 }
+
+fn labeled(take pairs: List<(Text, Text)>) -> Manifest { Manifest { labels: Map.of_pairs(pairs) } }
+
+test "emptying a map needs all of its old entries, even skipped ones, in any order" {
+  before = labeled([("built", "1"), ("team", "web")])
+  changes = compare(before, labeled([]), path => path.ends_with_key("built"))
+  expect apply(labeled([("team", "web"), ("built", "1")]), changes) == labeled([])
+  expect conflict(labeled([("built", "2"), ("team", "web")]), changes)
+    == "labels: the manifest doesn't have the change's old value there"
+}
+
+test "if the whole list is missing, the cause is the item to follow" {
+  before = Manifest { entry_point: some(["sh"]) }
+  changes = compare_matching(before, Manifest { entry_point: some(["sh", "-c"]) }, _ => :by_item)
+  expect conflict(Manifest { entry_point: none }, changes)
+    == `entry_point["-c"]: it follows entry_point["sh"], which the manifest doesn't have`
+}

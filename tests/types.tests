@@ -47,6 +47,16 @@ test source_change {
   :image("u"), :git("u", none)    => `altered .: image("u") -> git(url: "u", commit: none)`
 }
 
+type Origin = image(Text?) | git(commit: Text?)
+data Build { source: Origin }
+
+test "a case's named values are compared as fields, and its unnamed ones as a tuple's parts" {
+  expect changes(Build { source: :image("a") }, Build { source: :image(none) })
+    == `altered source[0]: "a" -> none`
+  expect changes(Build { source: :git("a") }, Build { source: :git(none) })
+    == `removed source.commit: "a" -> (absent)`
+}
+
 test "a distinct type or a box is compared as what it holds" {
   expect changes(Digest("a"), Digest("")) == `emptied .: "a" -> ""`
   stage = Stage { name: "run", base: Box.of(Stage { name: "build" }) }
