@@ -10,6 +10,7 @@ import sorted { SortedSet }
 import type_parts { Array, Optional, Refused, Rule, Slice, Unmet }
 import ./arranging
 import ./changes
+import ./comparing
 import ./edits { Tops }
 import ./failures { error_here }
 import ./matching
@@ -37,10 +38,10 @@ pub fn compare<T: Comparable>(
   after: T,
   skip: readonly fn(FieldPath) -> Bool = skip_nothing,
 ) -> List<Change> {
-  claim changes.reports(result, Tops { before: top_of(before), after: top_of(after) }, skip)
+  claim comparing.reports(result, Tops { before: top_of(before), after: top_of(after) }, skip)
   claim every change in result { change.kind != :moved and change.comparison is none }
 
-  changes.between(top_of(before), top_of(after), skip)
+  comparing.between(top_of(before), top_of(after), skip)
 }
 
 // Does as `compare` does, but asks `rule` how to match each list that both manifests have, if it

@@ -1,6 +1,7 @@
 // Compares two trees whose lists are matched as a caller's rule says.
 
 import ./changes { Change }
+import ./comparing
 import ./failures { MatchError }
 import ./identities { by_identity }
 import ./paths { FieldPath, Step }
@@ -29,9 +30,9 @@ internal fn between(
   var olds = before, news = after, path = FieldPath { steps: [] }
   var placed = Map<FieldPath, Placement>()
   if match_lists(edit olds, edit news, edit path, 0, edit placed, rule, skip) {
-    changes.with_placements(olds, news, placed, skip)
+    comparing.with_placements(olds, news, placed, skip)
   } else {
-    changes.between(olds, news, skip)
+    comparing.between(olds, news, skip)
   }
 }
 

@@ -3,6 +3,7 @@
 part proofs/proved
 
 import ./changes { Change }
+import ./comparing
 import ./edits { Edit, Tops, times_covered }
 import ./failures { ApplyError, MatchError }
 import ./matching { Matching }
@@ -41,7 +42,7 @@ internal fn round_trip(before: Node, after: Node, skipped: Set<FieldPath>) -> No
     }
   }
 
-  found = changes.between(before, after, asked => skipped.has(asked))
+  found = comparing.between(before, after, asked => skipped.has(asked))
   spec kept = changes.kept_in(found)
   proof all_differ(kept, tops, skipped)
   patched = patching.apply(before, found)
