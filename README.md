@@ -145,7 +145,7 @@ With a matching rule, it's still proved that **nothing is reported at or below a
 - **No unskipped difference is missed (2),** apart from order, once the items have been paired. Nor is anything then called removed from what was cleared (1).
 - **Placing all of one list's added and moved items puts the unskipped ones in the new list's order (6).** The skipped ones keep their old order, and placing loses or repeats no item.
 
-The main claims are on `Change` in changes.stet, `between` and `with_placements` in comparing.stet, `apply` in patching.stet, `between` in placements.stet, `is_blank` in trees.stet, and the functions in proved.stet.
+The main claims are on `Change` in changes.stet, `find_changes` and `find_changes_and_moves` in comparing.stet, `patch` in patching.stet, `place_items` in placements.stet, `is_blank` in trees.stet, and the functions in proved.stet.
 
 **Where the proofs stop.**
 - They're about calls that return, and don't rule out a panic. NOTES.md has the one that's known.

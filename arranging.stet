@@ -16,15 +16,15 @@ type OpenLists = Map<List<Step>, OpenList>
 
 // Returns the tree with one comparison's changes made. Each of its lists has to be in order of
 // position, as it is when it's read from a manifest, and may not be in the result.
-internal fn apply(take tree: Node, wanted: [Change]) -> Node fails ApplyError {
+internal fn patch_and_arrange(take tree: Node, wanted: [Change]) -> Node fails ApplyError {
   // Changes that were found with no matching rule are only patched in.
   spec is_by_position = every change in wanted { change.comparison is none }
-  claim if is_by_position and patching.apply(tree, wanted) fails _ { fails }
-  claim if is_by_position and patching.apply(tree, wanted) returns patched {
+  claim if is_by_position and patching.patch(tree, wanted) fails _ { fails }
+  claim if is_by_position and patching.patch(tree, wanted) returns patched {
     succeeds and identical(result, patched)
   }
 
-  if wanted.all(change => change.comparison is none) { return patching.apply(tree, wanted) }
+  if wanted.all(change => change.comparison is none) { return patching.patch(tree, wanted) }
 
   // Every item is named before any is added, removed or moved, since that can renumber the repeats.
   var root = tree, lists = OpenLists()
@@ -34,7 +34,7 @@ internal fn apply(take tree: Node, wanted: [Change]) -> Node fails ApplyError {
     }
   }
 
-  root = patching.apply(root, wanted)
+  root = patching.patch(root, wanted)
   for (steps, list) in take lists.into_list().reversed() {
     if not edit_list(edit root, steps, items => close(list, edit items)) {
       fail ApplyError { path: FieldPath { steps }, reason: :conflict }

@@ -20,7 +20,7 @@ internal spec fn reports(
 }
 
 // Returns the changes between two trees, apart from those that the rule skips.
-internal fn between(
+internal fn find_changes(
   take before: Node,
   take after: Node,
   skip: readonly fn(FieldPath) -> Bool,
@@ -57,7 +57,7 @@ internal fn between(
   claim every change in result { not is_inside_empty(change.path.steps, after) }
 
   spec tops = Tops { before, after }
-  unskipped = skipping.keep(edits.between(before, after), skip, proof_only(tops))
+  unskipped = skipping.keep(edits.find_edits(before, after), skip, proof_only(tops))
   var reported = List<Change>()
   reported.reserve(unskipped.size)
   for kept in take unskipped { reported.push(describe(kept)) }
@@ -69,9 +69,9 @@ internal fn between(
   reported
 }
 
-// Does as `between` does for trees whose matched lists have their items under their identities. It
-// adds the moves, and gives each item that's added or removed its placement.
-internal fn with_placements(
+// Does as `find_changes` does for trees whose matched lists have their items under their
+// identities. It adds the moves, and gives each item that's added or removed its placement.
+internal fn find_changes_and_moves(
   before: Node,
   take after: Node,
   placed: Map<FieldPath, Placement>,
@@ -97,7 +97,7 @@ internal fn with_placements(
 
   // It's started first, so that `after` can be given up and not copied.
   fingerprint = Fingerprint(before, after)
-  var all = with_moves(between(before, after, skip), placed, before)
+  var all = with_moves(find_changes(before, after, skip), placed, before)
   fingerprint.mark(edit all)
   all
 }

@@ -41,7 +41,7 @@ pub fn compare<T: Comparable>(
   claim comparing.reports(result, Tops { before: top_of(before), after: top_of(after) }, skip)
   claim every change in result { change.kind != :moved and change.comparison is none }
 
-  comparing.between(top_of(before), top_of(after), skip)
+  comparing.find_changes(top_of(before), top_of(after), skip)
 }
 
 // Does as `compare` does, but asks `rule` how to match each list that both manifests have, if it
@@ -55,7 +55,7 @@ pub fn compare_matching<T: Comparable>(
   rule: readonly fn(FieldPath) -> Matching,
   skip: readonly fn(FieldPath) -> Bool = skip_nothing,
 ) -> List<Change> fails MatchError {
-  matching.between(top_of(before), top_of(after), rule, skip)
+  matching.match_and_compare(top_of(before), top_of(after), rule, skip)
 }
 
 // The skip rule that's used if none is given.
@@ -70,36 +70,36 @@ pub fn skip_nothing(_path: FieldPath) -> Bool { false }
 // only matched by position, or found the same changes in the same manifests.
 pub fn apply<T: Patchable>(manifest: T, wanted: [Change]) -> T fails ApplyError {
   spec is_one_comparison = every change in wanted { change.comparison == wanted[0].comparison }
-  claim if is_one_comparison and apply_one(manifest, wanted) fails _ { fails }
-  claim if is_one_comparison and apply_one(manifest, wanted) returns built {
+  claim if is_one_comparison and apply_one_comparison(manifest, wanted) fails _ { fails }
+  claim if is_one_comparison and apply_one_comparison(manifest, wanted) returns built {
     succeeds and identical(result, built)
   }
 
   if wanted.all(change => change.comparison == wanted[0].comparison) {
-    return apply_one(manifest, wanted)
+    return apply_one_comparison(manifest, wanted)
   }
 
   // The manifest is built after each one, since that's what puts its lists' positions in order,
   // finds gaps and tests its type's rules.
   runs = wanted.chunks_by(change => change.comparison)
-  var built = apply_one(manifest, runs[0])
-  for run in runs[1..] { built = apply_one(built, run) }
+  var built = apply_one_comparison(manifest, runs[0])
+  for run in runs[1..] { built = apply_one_comparison(built, run) }
   built
 }
 
 // Makes changes that all come from one comparison, or from ones that only matched by position.
-fn apply_one<T: Patchable>(manifest: T, wanted: [Change]) -> T fails ApplyError {
+fn apply_one_comparison<T: Patchable>(manifest: T, wanted: [Change]) -> T fails ApplyError {
   // It builds the result from the patched tree, and only fails if patching or building does.
-  claim if arranging.apply(top_of(manifest), wanted) fails _ { fails }
-  claim if arranging.apply(top_of(manifest), wanted) returns patched {
+  claim if arranging.patch_and_arrange(top_of(manifest), wanted) fails _ { fails }
+  claim if arranging.patch_and_arrange(top_of(manifest), wanted) returns patched {
     if T.from_tree(patched.value) returns built { succeeds and identical(result, built) }
   }
 
-  claim if arranging.apply(top_of(manifest), wanted) returns patched {
+  claim if arranging.patch_and_arrange(top_of(manifest), wanted) returns patched {
     if T.from_tree(patched.value) fails _ { fails }
   }
 
-  T.from_tree(arranging.apply(top_of(manifest), wanted).value)
+  T.from_tree(arranging.patch_and_arrange(top_of(manifest), wanted).value)
 }
 
 fn top_of<T: Comparable>(manifest: T) -> Node { Node { value: manifest.to_tree() } }

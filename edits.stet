@@ -55,7 +55,7 @@ internal spec fn is_smallest(found: Edit) -> Bool {
 
 // Lists the edits in the order of the old tree's parts, with each group's new parts last. It takes
 // the trees so that they're freed before the edits are described.
-internal fn between(take before: Node, take after: Node) -> List<Edit> {
+internal fn find_edits(take before: Node, take after: Node) -> List<Edit> {
   claim result.is_empty() == (before == after)
   claim Tops { before, after }.differ_by(result)
   claim every found in result { is_smallest(found) }
@@ -120,7 +120,7 @@ fn collect(
 
 // Makes the edit at the end of `steps`, the part of its path that's below `node`. Returns false,
 // and changes nothing, unless the edit's old value is there, in a group that can hold the new one.
-internal fn apply(found: Edit, steps: [Step], edit node: Node) -> Bool {
+internal fn replace_value(found: Edit, steps: [Step], edit node: Node) -> Bool {
   claim result == (node_at(old node, steps) == found.before and has_room_at(old node, steps))
   claim if result { identical(node_at(node, steps), found.after) }
 
@@ -137,7 +137,7 @@ internal fn apply(found: Edit, steps: [Step], edit node: Node) -> Bool {
   :group(_, parts) = edit node.value else return false
   if steps.size > 1 {
     edit part = parts.get(step) else return false
-    return apply(found, steps[1..], edit part)
+    return replace_value(found, steps[1..], edit part)
   }
 
   if parts.get(step) != found.before { return false }

@@ -17,7 +17,7 @@ pub type Matching =
 
 // Once a list's items are under their identities, it can be compared just as a map is. That finds
 // every change but the moves, which come from the placements.
-internal fn between(
+internal fn match_and_compare(
   take before: Node,
   take after: Node,
   rule: readonly fn(FieldPath) -> Matching,
@@ -30,9 +30,9 @@ internal fn between(
   var olds = before, news = after, path = FieldPath { steps: [] }
   var placed = Map<FieldPath, Placement>()
   if match_lists(edit olds, edit news, edit path, 0, edit placed, rule, skip) {
-    comparing.with_placements(olds, news, placed, skip)
+    comparing.find_changes_and_moves(olds, news, placed, skip)
   } else {
-    comparing.between(olds, news, skip)
+    comparing.find_changes(olds, news, skip)
   }
 }
 
@@ -110,7 +110,7 @@ fn match_items(
   }
 
   skipped = steps.filter(step => skip(below(list, step)))
-  for step, placement in placements.between(old_order, new_order, skipped) {
+  for step, placement in placements.place_items(old_order, new_order, skipped) {
     invariant every item, _ in placed { not is_hidden(item.steps, skip) }
 
     prove steps.has(step) and not skipped.has(step)

@@ -34,7 +34,7 @@ internal spec fn are_made(edits: [Edit], before: Node, after: Node) -> Bool {
 
 // Returns the tree with the changes made, in order. The claims cover any choice of the changes from
 // one comparison, since those never overlap, but not one comparison's followed by another's.
-internal fn apply(take tree: Node, wanted: [Change]) -> Node fails ApplyError {
+internal fn patch(take tree: Node, wanted: [Change]) -> Node fails ApplyError {
   spec all = edits_of(wanted)
   claim if never_overlap(all) {
     succeeds == every found in all { fits(found, tree) }
@@ -71,7 +71,7 @@ fn make_edit(found: Edit, edit root: Node, progress: ProofOnly<Progress>) {
 
   spec was = root
   proof still_fits(was, progress.start, progress.done, found)
-  if not edits.apply(found, found.steps, edit root) {
+  if not edits.replace_value(found, found.steps, edit root) {
     proof overlaps_stay(progress.done + [found], progress.all)
     fail ApplyError {
       path: FieldPath { steps: found.steps },

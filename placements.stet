@@ -76,7 +76,7 @@ internal spec fn Lists.are_explained_by(self, placed: Map<Step, Placement>) -> B
 }
 
 // Returns a placement for each item that doesn't stay and isn't skipped.
-internal fn between(olds: Order, news: Order, skipped: Set<Step>) -> Map<Step, Placement> {
+internal fn place_items(olds: Order, news: Order, skipped: Set<Step>) -> Map<Step, Placement> {
   claim Lists { olds, news, skipped }.are_explained_by(result)
 
   staying = staying_items(olds, news, skipped)

@@ -8,7 +8,7 @@ fn letter(step: Step) -> Text {
 }
 
 fn placed(olds: Str, news: Str, skipped: Str) -> Text {
-  between(items(olds), items(news), items(skipped))
+  place_items(items(olds), items(news), items(skipped))
     .map((step, placement) => {
       positions = [placement.before, placement.after].map(at => at.map(n => "{n}") else "-")
       follows = placement.follows.map(other => " after {letter(other)}") else ""

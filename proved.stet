@@ -42,10 +42,10 @@ internal fn round_trip(before: Node, after: Node, skipped: Set<FieldPath>) -> No
     }
   }
 
-  found = comparing.between(before, after, asked => skipped.has(asked))
+  found = comparing.find_changes(before, after, asked => skipped.has(asked))
   spec kept = changes.kept_in(found)
   proof all_differ(kept, tops, skipped)
-  patched = patching.apply(before, found)
+  patched = patching.patch(before, found)
   proof unskipped_paths_are_new(kept, tops, skipped, patched)
   proof skipped_values_stay(kept, tops, skipped)
   proof if skipped.is_empty() { equal_faces(patched, after) }
@@ -82,7 +82,7 @@ internal fn matched(
     }
   }
 
-  matching.between(
+  matching.match_and_compare(
     before,
     after,
     list => rules.get(list) else :by_position,
@@ -103,5 +103,5 @@ internal fn reordered(items: [Step], olds: Order, news: Order, skipped: Set<Step
     }
   }
 
-  in_order(items, olds, placements.between(olds, news, skipped))
+  in_order(items, olds, placements.place_items(olds, news, skipped))
 }

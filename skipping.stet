@@ -74,7 +74,7 @@ spec fn fills_gap(needed: Edit, found: Edit) -> Bool {
     and (needed.before is none or needed.after is none)
 }
 
-// The edits have to be in the order that `edits.between` gives, in which a list's added or removed
+// The edits have to be in the order that `find_edits` gives, in which a list's added or removed
 // items are next to each other, first to last.
 internal fn keep(
   take all: List<Edit>,
@@ -145,7 +145,7 @@ fn only_loses_skipped(
     }
   }
 
-  // `edits.between` only gives an edit whose sides are groups of one kind if the new one is empty.
+  // `find_edits` only gives an edit whose sides are groups of one kind if the new one is empty.
   before = found.before else return false
   after = found.after else return false
   proof the_rest_agree(tops, before, after, found.steps)
