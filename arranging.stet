@@ -1,7 +1,7 @@
 // Makes changes that find a list's items by identity, and puts those items in order.
 
 import ./changes { Change }
-import ./failures { ApplyError, Cause }
+import ./failures { ApplyError, conflict }
 import ./identities { by_identity }
 import ./patching
 import ./paths { FieldPath, Step }
@@ -29,59 +29,68 @@ internal fn patch_and_arrange(take tree: Node, wanted: [Change]) -> Node fails A
   // Every item is named before any is added, removed or moved, since that can renumber the repeats.
   var root = tree, lists = OpenLists()
   for change in wanted {
-    if not prepare(change, edit root, edit lists) {
-      fail ApplyError { path: change.path, reason: :conflict, cause: cause_of(change, lists) }
-    }
+    open_lists_above(change, edit root, edit lists)
+    record_placement(change, edit lists)
+    check_order_if_emptied(change, edit root, edit lists)
   }
 
   root = patching.patch(root, wanted)
   for (steps, list) in take lists.into_list().reversed() {
     if not edit_list(edit root, steps, items => close(list, edit items)) {
-      fail ApplyError { path: FieldPath { steps }, reason: :conflict }
+      fail conflict(steps, :no_old_value)
     }
   }
 
   root
 }
 
-// Opens the lists whose items the change names, and notes where it puts one. Returns false if the
-// tree lacks one of those lists, or the item to move or to follow.
-fn prepare(change: Change, edit root: Node, edit lists: OpenLists) -> Bool {
+// Opens each list whose items the change's path names.
+fn open_lists_above(change: Change, edit root: Node, edit lists: OpenLists) fails ApplyError {
   steps = change.path.steps
   for at, step in steps {
     if step is :item(item) and not open(steps[..at], item.field, edit root, edit lists) {
-      return false
+      // If the list is missing, so is any item to follow.
+      follows = change.placement?.follows else fail conflict(steps, :no_old_value)
+      fail no_item_to_follow(steps, follows)
     }
   }
-
-  if change.placement is some(placement) {
-    step = steps[steps.size - 1]
-    edit list = lists[steps[..steps.size - 1]]
-    list.placed[step] = placement.value
-    return (change.kind != :moved or list.old_order.has(step))
-      and (placement.follows is not some(other) or list.old_order.has(other))
-  }
-
-  // A list that's emptied has to have its old items in their old order, which `==` on Parts
-  // ignores.
-  if change.kept?.found.before is some(before)
-      and before.value is :group(:list, items)
-      and items.keys().first() is some(:item(item)) {
-    return open(steps, item.field, edit root, edit lists)
-      and lists[steps].old_order.keys() == items.keys()
-  }
-
-  true
 }
 
-// Says why the change couldn't be prepared. If its list is missing, so is any item to follow.
-fn cause_of(change: Change, lists: OpenLists) -> Cause {
-  follows = change.placement?.follows else return :no_old_value
-  list = change.path.steps[..change.path.steps.size - 1]
-  if lists.get(list) is some(opened) and opened.old_order.has(follows) { return :no_old_value }
-  :no_item_to_follow(FieldPath { steps: list + [follows] })
+// Notes where the change puts an item, if it adds, removes or moves one. Its list has to be open.
+fn record_placement(change: Change, edit lists: OpenLists) fails ApplyError {
+  placement = change.placement else return
+  steps = change.path.steps
+  item = steps[steps.size - 1]
+  edit list = lists[steps[..steps.size - 1]]
+  if placement.follows is some(follows) and not list.old_order.has(follows) {
+    fail no_item_to_follow(steps, follows)
+  }
+
+  if change.kind == :moved and not list.old_order.has(item) { fail conflict(steps, :no_old_value) }
+  list.placed[item] = placement.value
 }
 
+// A list that's emptied has to have its old items in their old order. Patching can't tell, since
+// `==` on Parts ignores the order of items that are under their identities.
+fn check_order_if_emptied(change: Change, edit root: Node, edit lists: OpenLists) fails ApplyError {
+  before = change.kept?.found.before else return
+  :group(:list, items) = before.value else return
+  some(:item(item)) = items.keys().first() else return
+
+  steps = change.path.steps
+  if not open(steps, item.field, edit root, edit lists)
+      or lists[steps].old_order.keys() != items.keys() {
+    fail conflict(steps, :no_old_value)
+  }
+}
+
+// The conflict for the item at `steps`, when its list lacks the one that it follows.
+fn no_item_to_follow(steps: [Step], follows: Step) -> ApplyError {
+  conflict(steps, :no_item_to_follow(FieldPath { steps: steps[..steps.size - 1] + [follows] }))
+}
+
+// Puts a list's items under their identities, unless they are already. Returns false if there's no
+// list at the path.
 fn open(steps: [Step], field: Text?, edit root: Node, edit lists: OpenLists) -> Bool {
   lists.has(steps) or edit_list(edit root, steps, items => {
     items = by_identity(replace(edit items, Parts()), field)
@@ -91,7 +100,7 @@ fn open(steps: [Step], field: Text?, edit root: Node, edit lists: OpenLists) -> 
 }
 
 // Puts the items back under their positions. Returns false if one was added without a placement,
-// which takes two comparisons with the same hash.
+// which takes two comparisons with the same fingerprint.
 fn close(list: OpenList, edit items: Parts) -> Bool {
   if items.any((step, _) => not list.old_order.has(step) and not list.placed.has(step)) {
     return false

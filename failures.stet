@@ -1,6 +1,6 @@
 // Says why manifests couldn't be compared, or changes couldn't be applied.
 
-import ./paths { FieldPath, quoted }
+import ./paths { FieldPath, Step, quoted }
 
 // The list at this path was to be matched by a field that one of its items doesn't have.
 pub data MatchError { path: FieldPath, field: Text }
@@ -43,6 +43,10 @@ ApplyError is Shown {
 
     "can't apply the changes at {@path}: {why}"
   }
+}
+
+internal fn conflict(steps: [Step], take cause: Cause) -> ApplyError {
+  ApplyError { path: FieldPath { steps }, reason: :conflict, cause }
 }
 
 // The path is filled in as the error passes up through the values that hold this one.
