@@ -4,7 +4,7 @@ import ./paths { FieldPath, Step }
 import ./placements { Placement }
 import ./places { holds_nothing }
 import ./skipping { Kept }
-import ./trees { Node, Value }
+import ./trees { Node, Value, present }
 
 pub type Kind =
   | added    // It was absent, and is now present, even if it's empty.
@@ -101,16 +101,6 @@ internal fn describe_move(path: FieldPath, placement: Placement) -> Change? {
     kept: none,
     placement: Box.of(placement),
   }
-}
-
-// A field that's none is absent. An item or an entry that's none still takes up its position or
-// its key, so it's present, with the value `none`.
-internal fn present(node: Node?, steps: [Step]) -> read Value? {
-  from node
-
-  some(found) = node else return none
-  is_field = steps.last() is none | some(:field(_))
-  if is_field and found.value is :absent(0) { none } else { found.value }
 }
 
 fn kind_of(before: read Value?, after: read Value?) -> Kind {

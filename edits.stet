@@ -2,12 +2,13 @@
 
 part proofs/edits
 
+import ./failures { ApplyError, conflict }
 import ./paths { Step }
 import ./places {
   Route, equal_below, equal_faces, face, face_at, has_room_at, is_inside_empty, node_at,
   one_step_further, part_at, same_outside,
 }
-import ./trees { Node, Value }
+import ./trees { Node, Value, present }
 
 // One place where two trees differ. A side is none if its list, map or set has nothing there.
 internal data Edit { steps: List<Step>, before: Node?, after: Node? }
@@ -118,33 +119,38 @@ fn collect(
   }
 }
 
-// Makes the edit at the end of `steps`, the part of its path that's below `node`. Returns false,
-// and changes nothing, unless the edit's old value is there, in a group that can hold the new one.
-internal fn replace_value(found: Edit, steps: [Step], edit node: Node) -> Bool {
-  claim result == (node_at(old node, steps) == found.before and has_room_at(old node, steps))
-  claim if result { identical(node_at(node, steps), found.after) }
+// Makes the edit at the end of `steps`, the part of its path that's below `node`. It fails, and
+// changes nothing, unless the edit's old value is there, in a group that can hold the new one.
+internal fn replace_value(found: Edit, steps: [Step], edit node: Node) fails ApplyError {
+  claim succeeds == (node_at(old node, steps) == found.before and has_room_at(old node, steps))
+  claim if succeeds { identical(node_at(node, steps), found.after) }
 
   // Nothing else changes.
-  claim if not result { identical(node, old node) }
-  claim if result { same_outside(old node, node, steps) }
+  claim if fails { identical(node, old node) }
+  claim if succeeds { same_outside(old node, node, steps) }
 
   [step, ..] = steps else {
-    if node != found.before { return false }
+    if node != found.before { fail mismatch(found, node) }
     node = copy found.after else panic("an edit can't take away the top of a tree")
-    return true
+    return
   }
 
-  :group(_, parts) = edit node.value else return false
+  :group(_, parts) = edit node.value else fail mismatch(found, none)
   if steps.size > 1 {
-    edit part = parts.get(step) else return false
+    edit part = parts.get(step) else fail mismatch(found, none)
     return replace_value(found, steps[1..], edit part)
   }
 
-  if parts.get(step) != found.before { return false }
+  if parts.get(step) != found.before { fail mismatch(found, parts.get(step)) }
   match found.after {
     some(part) => parts[step] = copy part
     none => parts.swap_remove(step)
   }
+}
 
-  true
+// The conflict for an edit that finds `actual` at its path, and not its old value.
+fn mismatch(found: Edit, actual: read Node?) -> ApplyError {
+  is_addition = present(found.before, found.steps) is none
+  has_value = present(actual, found.steps) is not none
+  conflict(found.steps, if is_addition and has_value { :has_value } else { :no_old_value })
 }

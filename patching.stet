@@ -2,10 +2,9 @@
 
 part proofs/patching
 
-import ./changes { Change, kept_in, present }
+import ./changes { Change, kept_in }
 import ./edits { Edit, never_overlap, times_covered }
-import ./failures { ApplyError, Cause }
-import ./paths { FieldPath }
+import ./failures { ApplyError }
 import ./places {
   Route, are_apart, face_at, has_room_at, node_at, other_paths_are_left, same_outside,
 }
@@ -71,26 +70,7 @@ fn make_edit(found: Edit, edit root: Node, progress: ProofOnly<Progress>) {
 
   spec was = root
   proof still_fits(was, progress.start, progress.done, found)
-  if not edits.replace_value(found, found.steps, edit root) {
-    proof overlaps_stay(progress.done + [found], progress.all)
-    fail ApplyError {
-      path: FieldPath { steps: found.steps },
-      reason: :conflict,
-      cause: cause_of(found, root),
-    }
-  }
-
+  proof overlaps_stay(progress.done + [found], progress.all)
+  edits.replace_value(found, found.steps, edit root)
   proof one_more_edit(was, root, progress.start, progress.done, found)
-}
-
-// Says why the edit doesn't fit the tree.
-fn cause_of(found: Edit, root: Node) -> Cause {
-  var node: read Node = root
-  for step in found.steps {
-    :group(_, parts) = node.value else return :no_old_value
-    node = parts.get(step) else return :no_old_value
-  }
-
-  is_addition = present(found.before, found.steps) is none
-  if is_addition and present(node, found.steps) is not none { :has_value } else { :no_old_value }
 }

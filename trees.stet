@@ -29,6 +29,16 @@ internal fn step_for_key(key: Value) -> Step {
   if key is :text(text) { :key(text) } else { :other_key(key.written()) }
 }
 
+// A field that's none is absent. An item or an entry that's none still takes up its position or
+// its key, so it's present, with the value `none`.
+internal fn present(node: read Node?, steps: [Step]) -> read Value? {
+  from node
+
+  some(found) = node else return none
+  is_field = steps.last() is none | some(:field(_))
+  if is_field and found.value is :absent(0) { none } else { found.value }
+}
+
 internal fn Value.is_empty(self) -> Bool {
   match self {
     :text(text) => text.is_empty()
