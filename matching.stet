@@ -6,7 +6,8 @@ import ./failures { MatchError }
 import ./identities { by_identity }
 import ./paths { FieldPath, Step }
 import ./placements { Placement }
-import ./skipping { is_hidden, is_skipped }
+import ./skipping { is_hidden }
+import ./trails { Trail }
 import ./trees { Node, Parts }
 
 // How the items of a list in the old manifest are paired with those in the new one.
@@ -27,80 +28,75 @@ internal fn match_and_compare(
     every change in result { not is_hidden(change.path.steps, skip) }
   }
 
-  var olds = before, news = after, path = FieldPath { steps: [] }
-  var placed = Map<FieldPath, Placement>()
-  if match_lists(edit olds, edit news, edit path, 0, edit placed, rule, skip) {
-    comparing.find_changes_and_moves(olds, news, placed, skip)
+  var olds = before, news = after, walk = Walk { trail: Trail() }
+  walk.match_lists(edit olds, edit news, rule, skip)
+  if walk.has_matched {
+    comparing.find_changes_and_moves(olds, news, walk.placed, skip)
   } else {
     comparing.find_changes(olds, news, skip)
   }
 }
 
-// Names the items of each list at or below `path` that the rule matches by identity, and adds their
-// placements. It leaves alone what's skipped, and what only one of the trees has. Returns true if
-// there was such a list, even one with nothing to place.
-//
-// A path can be as long as a whole item, so `skip` is only asked on the way to a list that differs.
-// The first `unskipped` steps have been asked about already.
-fn match_lists(
-  edit before: Node,
-  edit after: Node,
-  edit path: FieldPath,
-  unskipped: Size,
-  edit placed: Map<FieldPath, Placement>,
-  rule: readonly fn(FieldPath) -> Matching,
-  skip: readonly fn(FieldPath) -> Bool,
-) -> Bool fails MatchError {
-  proved require unskipped <= path.steps.size, not is_hidden(path.steps[..unskipped], skip)
-  proved require every item, _ in placed { not is_hidden(item.steps, skip) }
-  claim if succeeds {
-    path == old path and every item, _ in placed { not is_hidden(item.steps, skip) }
-  }
-
-  :group(old_shape, olds) = edit before.value else return false
-  :group(new_shape, news) = edit after.value else return false
-  if old_shape != new_shape { return false }
-
-  var has_matched = false
-  if old_shape is :list {
-    if olds == news or is_skipped(path.steps, skip, unskipped) { return false }
-    matching = rule(path)
-    has_matched = matching != :by_position
-    match matching {
-      :by_position => {}
-      :by_field(name) => match_items(edit olds, edit news, name, path, edit placed, skip)
-      :by_item => match_items(edit olds, edit news, none, path, edit placed, skip)
-    }
-  }
-
-  asked = if old_shape is :list { path.steps.size } else { unskipped }
-  for step, edit old_part in olds {
-    edit new_part = news.get(step) else continue
-    path.steps.push(step)
-
-    // allow(may-not-terminate): each call goes one level down, and naming items adds no levels.
-    if match_lists(edit old_part, edit new_part, edit path, asked, edit placed, rule, skip) {
-      has_matched = true
-    }
-
-    _ = path.steps.pop()
-  }
-
-  has_matched
+// Where a walk down both trees has got to, and what it has found.
+type Walk {
+  trail: Trail,
+  placed: Map<FieldPath, Placement> = Map(),
+  // True once a list is matched by identity, even with nothing to place.
+  has_matched: Bool = false,
 }
 
-fn match_items(
+spec fn Walk.agrees_with(self, skip: readonly fn(FieldPath) -> Bool) -> Bool {
+  @trail.agrees_with(skip) and every item, _ in @placed { not is_hidden(item.steps, skip) }
+}
+
+// Matches each list at or below the walk's path as the rule says. It leaves alone what's skipped,
+// and what only one of the trees has. `skip` is only asked on the way to a list that differs.
+fn Walk.match_lists(
+  edit self,
+  edit before: Node,
+  edit after: Node,
+  rule: readonly fn(FieldPath) -> Matching,
+  skip: readonly fn(FieldPath) -> Bool,
+) fails MatchError {
+  proved require @agrees_with(skip)
+  claim if succeeds { @agrees_with(skip) and @trail.path == old @trail.path }
+
+  :group(old_shape, olds) = edit before.value else return
+  :group(new_shape, news) = edit after.value else return
+  if old_shape != new_shape { return }
+
+  if old_shape is :list {
+    if olds == news or @trail.is_skipped(skip) { return }
+    match rule(@trail.path) {
+      :by_position => {}
+      :by_field(name) => @match_items(edit olds, edit news, name, skip)
+      :by_item => @match_items(edit olds, edit news, none, skip)
+    }
+  }
+
+  for step, edit old_part in olds {
+    edit new_part = news.get(step) else continue
+    @trail.go_down(step)
+
+    // allow(may-not-terminate): each call goes one level down, and naming items adds no levels.
+    @match_lists(edit old_part, edit new_part, rule, skip)
+    @trail.go_up()
+  }
+}
+
+// Puts the items of the list at the walk's path under their identities, and adds their placements.
+fn Walk.match_items(
+  edit self,
   edit olds: Parts,
   edit news: Parts,
   field: Text?,
-  list: FieldPath,
-  edit placed: Map<FieldPath, Placement>,
   skip: readonly fn(FieldPath) -> Bool,
 ) fails MatchError {
-  proved require not is_hidden(list.steps, skip)
-  proved require every item, _ in placed { not is_hidden(item.steps, skip) }
-  claim every item, _ in placed { not is_hidden(item.steps, skip) }
+  proved require @agrees_with(skip), not is_hidden(@trail.path.steps, skip)
+  claim @agrees_with(skip) and @trail.path == old @trail.path
 
+  @has_matched = true
+  list = @trail.path
   olds = by_identity(replace(edit olds, Parts()), field)
   news = by_identity(replace(edit news, Parts()), field)
   (old_order, new_order) = (Set.of(olds.keys()), Set.of(news.keys()))
@@ -111,7 +107,7 @@ fn match_items(
 
   skipped = steps.filter(step => skip(below(list, step)))
   for step, placement in placements.place_items(old_order, new_order, skipped) {
-    invariant every item, _ in placed { not is_hidden(item.steps, skip) }
+    invariant @agrees_with(skip)
 
     prove steps.has(step) and not skipped.has(step)
     prove not skip(below(list, step))
@@ -121,7 +117,7 @@ fn match_items(
       }
     }
 
-    placed[below(list, step)] = placement
+    @placed[below(list, step)] = placement
   }
 }
 

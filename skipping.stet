@@ -112,18 +112,12 @@ internal fn keep(
   kept
 }
 
-// Skipping a path skips all that's below it, so the rule is asked about each step on the way down,
-// after any that are known to be unskipped.
-internal fn is_skipped(
-  steps: [Step],
-  skip: readonly fn(FieldPath) -> Bool,
-  unskipped: Size = 0,
-) -> Bool {
-  proved require unskipped <= steps.size, not is_hidden(steps[..unskipped], skip)
+// Skipping a path skips all that's below it, so the rule is asked about each step on the way down.
+fn is_skipped(steps: [Step], skip: readonly fn(FieldPath) -> Bool) -> Bool {
   claim result == is_hidden(steps, skip)
 
-  var path = FieldPath { steps: steps[..unskipped] }
-  for step in steps[unskipped..] {
+  var path = FieldPath { steps: [] }
+  for step in steps {
     path.steps.push(step)
     if skip(path) { return true }
   }
