@@ -74,8 +74,6 @@ internal fn describe(take kept: Kept) -> Change {
   // Absent and empty are never mixed up: an empty value is always shown, and isn't called removed.
   claim if holds_nothing(kept.found.before) { result.before is not none }
   claim if holds_nothing(kept.found.after) { result.after is not none }
-  claim (result.kind == :emptied)
-    == (has_a_value(kept.found.before) and holds_nothing(kept.found.after))
 
   found = kept.found
   before = present(found.before, found.steps)

@@ -8,7 +8,7 @@ import ./places {
   Route, equal_below, equal_faces, face, face_at, has_room_at, is_inside_empty, node_at,
   one_step_further, part_at, same_outside,
 }
-import ./trees { Node, Value, present }
+import ./trees { Node, Parts, Value, present }
 
 // One place where two trees differ. A side is none if its list, map or set has nothing there.
 internal data Edit { steps: List<Step>, before: Node?, after: Node? }
@@ -82,11 +82,7 @@ fn collect(
   proof the_rest_agree(tops, before, after, steps)
 
   // A group that was emptied is one edit, and not one for each part that it had.
-  if before.value is :group(old_shape, old_parts)
-      and after.value is :group(new_shape, new_parts)
-      and old_shape == new_shape
-      and before.key == after.key
-      and not new_parts.is_empty() {
+  if parts_of_both(before, after) is some((old_parts, new_parts)) and not new_parts.is_empty() {
     for step, old_part in old_parts {
       invariant steps == old steps and tops.differ_at_each(edits)
       invariant tops.have_added(old edits, edits, path => {
@@ -117,6 +113,21 @@ fn collect(
   } else if before != after {
     edits.push(Edit { steps, before, after })
   }
+}
+
+// Returns the parts of two groups of one kind, which can be compared part by part.
+fn parts_of_both(before: Node, after: Node) -> (read Parts, read Parts)? {
+  :group(old_shape, old_parts) = before.value else return none
+  :group(new_shape, new_parts) = after.value else return none
+  if old_shape == new_shape and before.key == after.key { (old_parts, new_parts) } else { none }
+}
+
+// Returns the parts that are lost, if the edit empties a list, a map or a set.
+internal fn Edit.emptied_parts(self) -> read Parts? {
+  before = @before else return none
+  after = @after else return none
+  (old_parts, new_parts) = try parts_of_both(before, after)
+  if new_parts.is_empty() { old_parts } else { none }
 }
 
 // Makes the edit at the end of `steps`, the part of its path that's below `node`. It fails, and

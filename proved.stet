@@ -1,4 +1,6 @@
-// What comparing two trees and then applying the changes comes to. No program calls this.
+// Claims that span several calls, or that have to hold for every rule that a caller could pass.
+// `round_trip` compares two trees and applies the changes, `matched` compares them under any
+// matching rule, and `reordered` places one list's items. No program calls these.
 
 part proofs/proved
 

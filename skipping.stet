@@ -139,15 +139,12 @@ fn only_loses_skipped(
     }
   }
 
-  // `find_edits` only gives an edit whose sides are groups of one kind if the new one is empty.
-  before = found.before else return false
-  after = found.after else return false
-  proof the_rest_agree(tops, before, after, found.steps)
-  before.value is :group(old_shape, parts)
-    and after.value is :group(new_shape, _)
-    and old_shape == new_shape
-    and before.key == after.key
-    and parts.all((step, _) => is_skipped((copy found.steps) + [step], skip))
+  parts = found.emptied_parts() else return false
+  proof if (found.before, found.after) is (some(before), some(after)) {
+    the_rest_agree(tops, before, after, found.steps)
+  }
+
+  parts.all((step, _) => is_skipped((copy found.steps) + [step], skip))
 }
 
 fn are_in_one_list(a: Edit, b: Edit) -> Bool {

@@ -15,7 +15,7 @@ spec fn Tops.differ_at_each(self, edits: [Edit]) -> Bool {
 
 // True if each path that's been visited is covered by one more edit than it was earlier, or by no
 // more if the trees agree there. The other paths are covered as they were.
-internal spec fn Tops.have_added(
+spec fn Tops.have_added(
   self,
   earlier: [Edit],
   edits: [Edit],
@@ -32,11 +32,11 @@ internal spec fn Tops.have_added(
 }
 
 // The step that a path takes after `steps`, if it goes below there.
-internal spec fn next_step(steps: [Step], path: [Step]) -> Step? {
+spec fn next_step(steps: [Step], path: [Step]) -> Step? {
   if steps.is_prefix_of(path) and steps.size < path.size { path[steps.size] } else { none }
 }
 
-internal proof fn step_down(tops: Tops, steps: [Step], step: Step) {
+proof fn step_down(tops: Tops, steps: [Step], step: Step) {
   claim identical(node_at(tops.before, steps + [step]), part_at(node_at(tops.before, steps), step))
   claim identical(node_at(tops.after, steps + [step]), part_at(node_at(tops.after, steps), step))
   claim every path: Route {
