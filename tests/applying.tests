@@ -1,6 +1,5 @@
 import differ { ApplyError, Comparable, Patchable, apply, compare, compare_matching }
-import ./builds { outcome }
-import ./samples { Manifest, lines, with_labels, with_layers }
+import ./samples { Manifest, lines, outcome, with_labels, with_layers }
 
 test "the changes turn the old manifest into the new one" (a: Manifest, b: Manifest) {
   expect apply(a, compare(a, b)) == b
@@ -29,8 +28,8 @@ test "a change doesn't overwrite a value that it didn't see" {
 }
 
 test "a change is refused if what held its value is gone" {
-  changes = compare(with_layers(["a"]), with_layers(["b"]))
-  expect apply(with_layers([]), changes) fails ApplyError { reason: :conflict, .. }
+  changes = compare(with_layers("a"), with_layers("b"))
+  expect apply(with_layers(""), changes) fails ApplyError { reason: :conflict, .. }
 
   added = compare(with_labels([]), with_labels([("a", "1")]))
   expect apply(Manifest {}, added) fails ApplyError { reason: :conflict, .. }
@@ -42,13 +41,13 @@ test "an empty value isn't taken for the absent one that a change expects" {
 }
 
 test "a layer isn't added twice" {
-  changes = compare(with_layers(["a"]), with_layers(["a", "b"]))
-  expect apply(with_layers(["a", "b"]), changes) fails ApplyError { reason: :conflict, .. }
+  changes = compare(with_layers("a"), with_layers("a b"))
+  expect apply(with_layers("a b"), changes) fails ApplyError { reason: :conflict, .. }
 }
 
 test "leaving out a change never moves a layer to another position" {
-  short = with_layers(["a"])
-  long = with_layers(["a", "b", "c"])
+  short = with_layers("a")
+  long = with_layers("a b c")
   gap = "can't apply the changes at layers[1]: the list would have a gap there"
   expect outcome(short, compare(short, long)[1..]) == gap
   expect outcome(long, compare(long, short)[..1]) == gap

@@ -11,7 +11,7 @@ type Member = Int where 0 <= it <= 9
 
 // Returns the changes' lines, and then a line for each entry that applying them leaves, in any
 // order.
-fn outcome<T: Patchable>(
+fn changes_and_result<T: Patchable>(
   empty: T,
   before: T,
   after: T,
@@ -32,9 +32,10 @@ test "every kind of set gives the same changes" (
   skipped: Set<Member>,
 ) {
   (olds, news, skips) = (in_order(a), in_order(b), skipped.keys())
-  expected = outcome(Set(), Set.of(olds), Set.of(news), skips)
-  expect outcome(SortedSet.new(), SortedSet.of(olds), SortedSet.of(news), skips) == expected
-  expect outcome(BitSet.new(), BitSet.of(olds), BitSet.of(news), skips) == expected
+  expected = changes_and_result(Set(), Set.of(olds), Set.of(news), skips)
+  expect changes_and_result(SortedSet.new(), SortedSet.of(olds), SortedSet.of(news), skips)
+    == expected
+  expect changes_and_result(BitSet.new(), BitSet.of(olds), BitSet.of(news), skips) == expected
 }
 
 fn maps(entries: Map<Member, Bool>) -> (Map<Size, Bool>, SortedMap<Size, Bool>) {
@@ -53,7 +54,8 @@ test "every kind of map gives the same changes" (
   skipped: Set<Member>,
 ) {
   (olds, news, skips) = (maps(a), maps(b), skipped.keys())
-  expect outcome(SortedMap.new(), olds.1, news.1, skips) == outcome(Map(), olds.0, news.0, skips)
+  expect changes_and_result(SortedMap.new(), olds.1, news.1, skips)
+    == changes_and_result(Map(), olds.0, news.0, skips)
 }
 
 // Changes from another type may be refused. If they aren't, the result has to show just those.

@@ -42,20 +42,20 @@ test "absent, empty and filled labels all differ" {
 }
 
 test "a change gives its path, its kind and both values" {
-  [change] = compare(with_layers(["a"]), with_layers(["b"])) else panic("expected one change")
+  [change] = compare(with_layers("a"), with_layers("b")) else panic("expected one change")
   expect change.path.steps == [:field("layers"), :position(0), :field("digest")]
   expect change.kind == :altered
   expect change.before == `"a"` and change.after == `"b"`
 }
 
 test "swapping two layers changes both positions" {
-  expect lines(compare(with_layers(["a", "b", "c"]), with_layers(["c", "b", "a"])))
+  expect lines(compare(with_layers("a b c"), with_layers("c b a")))
     == [`altered layers[0].digest: "a" -> "c"`, `altered layers[2].digest: "c" -> "a"`]
 }
 
 test "a new layer is one change" {
-  expect lines(compare(with_layers(["a"]), with_layers(["a", "b"])))
-    == [`added layers[1]: (absent) -> Layer { digest: "b", size: 0, created: 0 }`]
+  expect lines(compare(with_layers("a"), with_layers("a b")))
+    == [`added layers[1]: (absent) -> Layer { digest: "b", size: 1, created: 0 }`]
 }
 
 test "labels are matched by key" {
@@ -97,7 +97,7 @@ test "a platform's entry point that was missing isn't said to be cleared" {
 test "a whole manifest can be absent" {
   layer: Layer? = Layer { digest: "a" }
   expect lines(compare(layer, none))
-    == [`removed .: Layer { digest: "a", size: 0, created: 0 } -> (absent)`]
+    == [`removed .: Layer { digest: "a", size: 1, created: 0 } -> (absent)`]
 }
 
 test "there are changes exactly when the manifests differ" (a: Manifest, b: Manifest) {

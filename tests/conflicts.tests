@@ -1,7 +1,7 @@
 // What a conflict says about its cause.
 
 import differ { ApplyError, Change, apply, compare, compare_matching }
-import ./builds { Manifest, by_digest, layers, outcome }
+import ./samples { Manifest, matched, outcome, skip_paths, with_labels, with_layers }
 
 fn conflict(manifest: Manifest, changes: [Change]) -> Text {
   expect apply(manifest, changes) fails ApplyError { reason: :conflict, .. }
@@ -9,7 +9,7 @@ fn conflict(manifest: Manifest, changes: [Change]) -> Text {
 }
 
 fn layer_conflict(before: Str, after: Str, target: Str) -> Text {
-  conflict(layers(target), compare_matching(layers(before), layers(after), by_digest))
+  conflict(with_layers(target), matched(with_layers(before), with_layers(after)))
 }
 
 test layer_conflict {
@@ -22,16 +22,17 @@ test layer_conflict {
 
 test "a label or a field that's added may already have a value" {
   added = Manifest { labels: Map.of_pairs([("team", "web")]), entry_point: some(["sh"]) }
-  changes = compare(Manifest {}, added)
-  expect conflict(Manifest { labels: Map.of_pairs([("team", "db")]) }, changes)
+  changes = compare(with_labels([]), added)
+  expect conflict(with_labels([("team", "db")]), changes)
     == `labels["team"]: the manifest already has a value there`
-  expect conflict(Manifest { entry_point: some([]) }, changes)
+  expect conflict(Manifest { entry_point: some([]), labels: Map() }, changes)
     == "entry_point: the manifest already has a value there"
 }
 
 test "so may a skipped position that's added with a later one" {
-  changes = compare(layers("a"), layers("a b c"), path => "{path}" == "layers[1]")
-  expect conflict(layers("a x"), changes) == "layers[1]: the manifest already has a value there"
+  changes = compare(with_layers("a"), with_layers("a b c"), skip_paths(["layers[1]"]))
+  expect conflict(with_layers("a x"), changes)
+    == "layers[1]: the manifest already has a value there"
 }
 
 test "an entry that was none isn't an addition" {
@@ -40,13 +41,11 @@ test "an entry that was none isn't an addition" {
     == "can't apply the changes at [0]: the manifest doesn't have the change's old value there"
 }
 
-fn labeled(take pairs: List<(Text, Text)>) -> Manifest { Manifest { labels: Map.of_pairs(pairs) } }
-
 test "emptying a map needs all of its old entries, even skipped ones, in any order" {
-  before = labeled([("built", "1"), ("team", "web")])
-  changes = compare(before, labeled([]), path => path.ends_with_key("built"))
-  expect apply(labeled([("team", "web"), ("built", "1")]), changes) == labeled([])
-  expect conflict(labeled([("built", "2"), ("team", "web")]), changes)
+  before = with_labels([("built", "1"), ("team", "web")])
+  changes = compare(before, with_labels([]), path => path.ends_with_key("built"))
+  expect apply(with_labels([("team", "web"), ("built", "1")]), changes) == with_labels([])
+  expect conflict(with_labels([("built", "2"), ("team", "web")]), changes)
     == "labels: the manifest doesn't have the change's old value there"
 }
 

@@ -1,8 +1,7 @@
 // Characters that take up no room on screen are escaped, so that they can't hide a difference.
 
 import differ { apply, compare, compare_matching }
-import ./builds { outcome }
-import ./samples { lines, with_labels }
+import ./samples { lines, outcome, with_labels }
 
 test "a label that gains an invisible character looks different" {
   before = with_labels([("team", "web")])

@@ -1,45 +1,26 @@
 // Lists that are matched by identity. The numbered tests are the cases of the ticket that asked for
 // that.
 
-import differ {
-  ApplyError, Change, FieldPath, MatchError, Matching, apply, compare, compare_matching,
-}
-import ./samples { lines }
-
-data Layer { digest: Text, size: Int = 1, created: Int = 1 }
-data Manifest { layers: List<Layer> = [], steps: List<Text> = [] }
-
-fn layers(digests: Str, created: Int = 1) -> Manifest {
-  Manifest { layers: digests.words().map(digest => Layer { digest, created }) }
-}
-
-fn steps(words: Str) -> Manifest { Manifest { steps: words.words().map(word => copy word) } }
-
-fn by_identity(list: FieldPath) -> Matching {
-  if list.ends_with_field("layers") { :by_field("digest") } else { :by_item }
-}
-
-fn changes(before: Manifest, after: Manifest, skipped: [Str] = []) -> List<Change> {
-  compare_matching(before, after, by_identity, path => skipped.any(each => each == "{path}"))
-}
+import differ { ApplyError, FieldPath, MatchError, apply, compare, compare_matching }
+import ./samples { Layer, Manifest, lines, matched, skip_paths, with_layers, with_steps }
 
 test "1: a layer that's put in is one change" {
-  before = layers("base certs runtime libs app")
-  after = layers("base hotfix certs runtime libs app", created: 2)
-  found = compare_matching(before, after, by_identity, path => path.ends_with_field("created"))
+  before = with_layers("base certs runtime libs app")
+  after = with_layers("base hotfix certs runtime libs app", created: 2)
+  found = matched(before, after, path => path.ends_with_field("created"))
   expect lines(found) == [
     `added layers[digest="hotfix"] at 1: (absent) -> Layer { digest: "hotfix", size: 1, created: 2 }`,
   ]
 
-  var expected = layers("base hotfix certs runtime libs app")
+  var expected = with_layers("base hotfix certs runtime libs app")
   expected.layers[1].created = 2
   expect apply(before, found) == expected
 }
 
 test "2: an item's move comes before the changes inside it" {
-  var after = layers("base libs runtime certs app")
+  var after = with_layers("base libs runtime certs app")
   after.layers[1].size = 9
-  expect lines(changes(layers("base certs runtime libs app"), after)) == [
+  expect lines(matched(with_layers("base certs runtime libs app"), after)) == [
     `moved layers[digest="certs"]: 1 -> 3`,
     `moved layers[digest="libs"]: 3 -> 1`,
     `altered layers[digest="libs"].size: 1 -> 9`,
@@ -47,44 +28,44 @@ test "2: an item's move comes before the changes inside it" {
 }
 
 test "3: the fewest moves are reported, and the earliest item stays in a tie" {
-  expect lines(changes(layers("base libs app"), layers("base app libs")))
+  expect lines(matched(with_layers("base libs app"), with_layers("base app libs")))
     == [`moved layers[digest="app"]: 2 -> 1`]
-  expect lines(changes(layers("a b c d"), layers("b c d a")))
+  expect lines(matched(with_layers("a b c d"), with_layers("b c d a")))
     == [`moved layers[digest="a"]: 0 -> 3`]
 }
 
 test "4: repeats pair in order" {
-  expect lines(changes(steps("pad app"), steps("pad app pad")))
+  expect lines(matched(with_steps("pad app"), with_steps("pad app pad")))
     == [`added steps["pad"#2] at 2: (absent) -> "pad"`]
-  expect lines(changes(steps("pad app pad"), steps("app pad")))
+  expect lines(matched(with_steps("pad app pad"), with_steps("app pad")))
     == [`moved steps["app"]: 1 -> 0`, `removed steps["pad"#2] at 2: "pad" -> (absent)`]
 }
 
 test "5: a skipped item is never reported, and causes no moves" {
-  before = steps("base debug app")
-  debug: [Str] = [`steps["debug"]`]
-  expect changes(before, steps("base app debug"), debug).is_empty()
+  before = with_steps("base debug app")
+  debug = skip_paths([`steps["debug"]`])
+  expect matched(before, with_steps("base app debug"), debug).is_empty()
 
-  added = changes(before, steps("base hotfix app"), debug)
+  added = matched(before, with_steps("base hotfix app"), debug)
   expect lines(added) == [`added steps["hotfix"] at 1: (absent) -> "hotfix"`]
-  expect apply(before, added) == steps("base hotfix debug app")
+  expect apply(before, added) == with_steps("base hotfix debug app")
 
-  for emptied in [changes(before, steps(""), debug), changes(before, steps(""))] {
+  for emptied in [matched(before, with_steps(""), debug), matched(before, with_steps(""))] {
     expect lines(emptied) == [`emptied steps: ["base", "debug", "app"] -> []`]
-    expect apply(before, emptied) == steps("")
+    expect apply(before, emptied) == with_steps("")
   }
 }
 
 test "6: added items come last, and any of the changes can be applied" {
-  found = changes(steps("base libs app"), steps("base one two app libs"))
+  found = matched(with_steps("base libs app"), with_steps("base one two app libs"))
   expect lines(found) == [
     `moved steps["app"]: 2 -> 3`,
     `added steps["one"] at 1: (absent) -> "one"`,
     `added steps["two"] at 2: (absent) -> "two"`,
   ]
 
-  expect apply(steps("base libs app"), [found[0], found[2]]) == steps("base two app libs")
-  expect apply(steps("libs app"), [found[2]]) fails ApplyError { reason: :conflict, .. }
+  expect apply(with_steps("base libs app"), [found[0], found[2]]) == with_steps("base two app libs")
+  expect apply(with_steps("libs app"), [found[2]]) fails ApplyError { reason: :conflict, .. }
 }
 
 data DraftLayer { digest: Text? }
@@ -93,7 +74,7 @@ data Draft { layers: List<DraftLayer> }
 fn draft(take digest: Text?) -> Draft { Draft { layers: [DraftLayer { digest }] } }
 
 test "7: none and an empty text are different identities, and a misspelled field is an error" {
-  expect lines(compare_matching(draft(none), draft(""), by_identity)) == [
+  expect lines(matched(draft(none), draft(""))) == [
     `removed layers[digest=none] at 0: DraftLayer {} -> (absent)`,
     `added layers[digest=""] at 0: (absent) -> DraftLayer { digest: "" }`,
   ]
@@ -105,12 +86,9 @@ test "7: none and an empty text are different identities, and a misspelled field
 }
 
 fn misspelled<T: differ.Comparable>(before: T, after: T, skipped: Str = "") -> Text {
-  found = compare_matching(
-    before,
-    after,
-    _ => :by_field("digset"),
-    path => "{path}" == skipped,
-  ) catch error {
+  found = compare_matching(before, after, _ => :by_field("digset"), skip_paths([
+    skipped,
+  ])) catch error {
     return "{error}"
   }
 
@@ -119,26 +97,27 @@ fn misspelled<T: differ.Comparable>(before: T, after: T, skipped: Str = "") -> T
 
 test "a missing field only matters in a list that both have, that differs and that isn't skipped" {
   error = `can't match the list at layers: an item has no field named "digset"`
-  expect misspelled(layers("a"), layers("")) == error
-  expect misspelled(layers(""), layers("a")) == error
-  expect misspelled(layers("a"), layers("a", created: 2), "layers[0].created") == error
-  expect misspelled(layers("a"), layers("a")) == "0 changes"
-  expect misspelled(layers("a"), layers("b"), "layers") == "0 changes"
-  expect misspelled((layers("a"), 1), (layers("b"), 2), "[0]") == "1 changes"
-  expect misspelled(some(layers("a")), none) == "1 changes"
+  expect misspelled(with_layers("a"), with_layers("")) == error
+  expect misspelled(with_layers(""), with_layers("a")) == error
+  expect misspelled(with_layers("a"), with_layers("a", created: 2), "layers[0].created") == error
+  expect misspelled(with_layers("a"), with_layers("a")) == "0 changes"
+  expect misspelled(with_layers("a"), with_layers("b"), "layers") == "0 changes"
+  expect misspelled((with_layers("a"), 1), (with_layers("b"), 2), "[0]") == "1 changes"
+  expect misspelled(some(with_layers("a")), none) == "1 changes"
 }
 
 test "positions can be read as numbers" {
-  found = changes(steps("a b c d"), steps("new c d b"))
+  found = matched(with_steps("a b c d"), with_steps("new c d b"))
   expect found.map(change => (change.kind, change.old_position(), change.new_position()))
     == [(:removed, some(0), none), (:moved, some(1), some(3)), (:added, none, some(0))]
 
-  [altered] = changes(layers("a"), layers("a", created: 2)) else panic("expected one change")
+  [altered] =
+    matched(with_layers("a"), with_layers("a", created: 2)) else panic("expected one change")
   expect altered.old_position() is none and altered.new_position() is none
 }
 
 test "a skip rule can read an item's identity and occurrence" {
-  found = compare_matching(steps(""), steps("pad app pad app"), by_identity, path => {
+  found = matched(with_steps(""), with_steps("pad app pad app"), path => {
     path.steps.last() is some(:item(item)) and item.identity == :text("pad") and item.occurrence > 1
   })
 
@@ -146,12 +125,7 @@ test "a skip rule can read an item's identity and occurrence" {
 }
 
 test "skipping the field doesn't affect matching" {
-  found = compare_matching(
-    layers("a b"),
-    layers("b a"),
-    by_identity,
-    path => path.ends_with_field("digest"),
-  )
+  found = matched(with_layers("a b"), with_layers("b a"), path => path.ends_with_field("digest"))
   expect lines(found) == [`moved layers[digest="b"]: 1 -> 0`]
 }
 
@@ -161,8 +135,8 @@ test "a rule that always answers by position changes nothing" (a: Manifest, b: M
 
 // Says what steps the changes leave, or where they conflict.
 fn applied(before: Str, after: Str, target: Str) -> Text {
-  found = changes(steps(before), steps(after))
-  result = apply(steps(target), found) catch error { return "{error.reason} at {error.path}" }
+  found = matched(with_steps(before), with_steps(after))
+  result = apply(with_steps(target), found) catch error { return "{error.reason} at {error.path}" }
   result.steps.join(" ")
 }
 
@@ -181,24 +155,23 @@ test applied {
 }
 
 test "an item is changed wherever it is, but only if it has the old value" {
-  var after = layers("a b")
+  var after = with_layers("a b")
   after.layers[0].size = 9
-  found = changes(layers("a b"), after)
-  expect apply(layers("c b a"), found).layers.map(layer => layer.size) == [1, 1, 9]
-  expect apply(layers("b"), found) fails ApplyError { reason: :conflict, .. }
+  found = matched(with_layers("a b"), after)
+  expect apply(with_layers("c b a"), found).layers.map(layer => layer.size) == [1, 1, 9]
+  expect apply(with_layers("b"), found) fails ApplyError { reason: :conflict, .. }
   expect apply(after, found) fails ApplyError { reason: :conflict, .. }
 
-  removal = changes(layers("a b"), layers("b"))
+  removal = matched(with_layers("a b"), with_layers("b"))
   expect apply(after, removal) fails ApplyError { reason: :conflict, .. }
 }
 
 test "a moved item keeps the old values of its skipped fields" {
-  before = layers("a b c")
-  found = compare_matching(before, layers("c a b", created: 2), by_identity, path => {
-    path.ends_with_field("created")
-  })
+  before = with_layers("a b c")
+  found =
+    matched(before, with_layers("c a b", created: 2), path => { path.ends_with_field("created") })
 
-  expect apply(before, found) == layers("c a b")
+  expect apply(before, found) == with_layers("c a b")
 }
 
 test "an item that lacks the field is left where it is" {
@@ -216,14 +189,14 @@ test "an item isn't added to what's absent, or to what isn't a list" {
 }
 
 test "one comparison's changes can follow another's" {
-  (a, b, c) = (steps("s"), steps("s x"), steps("p s y x"))
-  expect apply(a, changes(a, b) + changes(b, c) + compare(c, a) + changes(a, c)) == c
+  (a, b, c) = (with_steps("s"), with_steps("s x"), with_steps("p s y x"))
+  expect apply(a, matched(a, b) + matched(b, c) + compare(c, a) + matched(a, c)) == c
 }
 
 test "a layer isn't added twice by two matching rules' changes" {
-  before = Manifest { ..layers("a"), steps: ["a"] }
-  after = Manifest { ..layers("a b"), steps: [] }
-  by_digest = changes(before, after, ["steps"])
+  before = Manifest { ..with_layers("a"), steps: ["a"] }
+  after = Manifest { ..with_layers("a b"), steps: [] }
+  by_digest = matched(before, after, skip_paths(["steps"]))
   by_position = compare_matching(before, after, list => {
     if list.ends_with_field("steps") { :by_item } else { :by_position }
   })

@@ -6,8 +6,7 @@ import differ { Change, FieldPath, Matching, apply, compare, compare_matching }
 import fnv
 import random { Rng }
 import type_parts { Optional }
-import ./builds { outcome }
-import ./samples { lines }
+import ./samples { lines, outcome }
 import ./shuffles { rearranged, staying }
 
 data Layer { digest: Text?, files: List<Text?>?, env: Map<Text, Text> }

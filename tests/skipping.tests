@@ -1,10 +1,5 @@
 import differ { ApplyError, Change, FieldPath, apply, compare, compare_matching }
-import ./builds
-import ./samples { Layer, Manifest, lines, with_labels, with_layers }
-
-fn compare_except<T: differ.Comparable>(before: T, after: T, skipped: [Str]) -> List<Change> {
-  compare(before, after, path => skipped.any(each => each == "{path}"))
-}
+import ./samples { Layer, Manifest, lines, skip_paths, with_labels, with_layers }
 
 fn paths(changes: [Change]) -> List<Text> { changes.map(change => "{change.kind} {change.path}") }
 
@@ -18,8 +13,8 @@ test "timestamps are skipped at any depth, and keep their old values" {
 }
 
 test "skipping a path skips all that's below it" {
-  expect compare_except(with_layers(["a"]), with_layers(["b", "c"]), ["layers"]).is_empty()
-  expect compare_except(with_layers(["a"]), with_layers([]), ["layers"]).is_empty()
+  expect compare(with_layers("a"), with_layers("b c"), skip_paths(["layers"])).is_empty()
+  expect compare(with_layers("a"), with_layers(""), skip_paths(["layers"])).is_empty()
 }
 
 test "the rule isn't asked about the empty path" {
@@ -44,12 +39,12 @@ test "a skipped label goes when the labels are cleared, and stays if any other d
 }
 
 test "losing only a skipped label is no change" {
-  changes = compare_except(with_labels([("date", "1")]), with_labels([]), [`labels["date"]`])
+  changes = compare(with_labels([("date", "1")]), with_labels([]), skip_paths([`labels["date"]`]))
   expect changes.is_empty()
 }
 
 test "a map isn't taken for an absent one because all of its labels are skipped" {
-  changes = compare_except(with_labels([("date", "1")]), Manifest {}, [`labels["date"]`])
+  changes = compare(with_labels([("date", "1")]), Manifest {}, skip_paths([`labels["date"]`]))
   expect paths(changes) == ["removed labels"]
 }
 
@@ -62,31 +57,31 @@ test "a layer that comes or goes takes its skipped fields with it" {
 }
 
 test "a layer that's added after a skipped one lands at its own position" {
-  before = with_layers(["a"])
-  changes = compare_except(before, with_layers(["a", "b", "c", "d"]), ["layers[1]", "layers[3]"])
+  before = with_layers("a")
+  changes = compare(before, with_layers("a b c d"), skip_paths(["layers[1]", "layers[3]"]))
   expect paths(changes) == ["added layers[2]"]
-  expect apply(before, changes) == with_layers(["a", "b", "c"])
+  expect apply(before, changes) == with_layers("a b c")
 }
 
 test "a skipped layer doesn't slide into the position of a removed one" {
-  before = with_layers(["a", "b", "c", "d"])
-  changes = compare_except(before, with_layers(["a"]), ["layers[1]", "layers[3]"])
+  before = with_layers("a b c d")
+  changes = compare(before, with_layers("a"), skip_paths(["layers[1]", "layers[3]"]))
   expect paths(changes) == ["removed layers[2]"]
-  expect apply(before, changes) == with_layers(["a", "b"])
+  expect apply(before, changes) == with_layers("a b")
 }
 
 test "a skipped item isn't applied with a change to another list" {
   short: [List<Int>; 2] = [[1], [1]]
   long: [List<Int>; 2] = [[1, 2], [1, 2]]
-  expect apply(short, compare_except(short, long, ["[0][1]"])) == [[1], [1, 2]]
-  expect apply(long, compare_except(long, short, ["[1][1]"])) == [[1], [1, 2]]
+  expect apply(short, compare(short, long, skip_paths(["[0][1]"]))) == [[1], [1, 2]]
+  expect apply(long, compare(long, short, skip_paths(["[1][1]"]))) == [[1], [1, 2]]
 }
 
 data Counted { count: Int, sizes: List<Int> } where count == sizes.size
 
 test "skipping a field that a rule ties to another is refused by apply" {
   before = Counted { count: 0, sizes: [] }
-  changes = compare_except(before, Counted { count: 1, sizes: [5] }, ["count"])
+  changes = compare(before, Counted { count: 1, sizes: [5] }, skip_paths(["count"]))
   expect apply(before, changes) fails ApplyError { reason: :broken_rule(_), .. }
 }
 
@@ -95,13 +90,13 @@ fn skips_debug_and_built(path: FieldPath) -> Bool {
     or (path.steps.last() is some(:item(item)) and item.identity == :text("debug"))
 }
 
-fn clearing(before: builds.Manifest) -> List<Change> {
-  after = builds.Manifest { entry_point: some([]) }
+fn clearing(before: Manifest) -> List<Change> {
+  after = Manifest { entry_point: some([]), labels: Map() }
   compare_matching(before, after, _ => :by_item, skips_debug_and_built)
 }
 
 test "what's cleared is called emptied, and loses its skipped items too" {
-  before = builds.Manifest {
+  before = Manifest {
     entry_point: some(["sh", "debug"]),
     labels: Map.of_pairs([("built", "1"), ("team", "web")]),
   }
@@ -111,10 +106,10 @@ test "what's cleared is called emptied, and loses its skipped items too" {
     `emptied labels: {"built": "1", "team": "web"} -> {}`,
   ]
 
-  expect apply(before, clearing(before)) == builds.Manifest { entry_point: some([]) }
+  expect apply(before, clearing(before)) == Manifest { entry_point: some([]), labels: Map() }
 }
 
 test "clearing what only has skipped items is no change" {
-  before = builds.Manifest { entry_point: some(["debug"]), labels: Map.of_pairs([("built", "1")]) }
+  before = Manifest { entry_point: some(["debug"]), labels: Map.of_pairs([("built", "1")]) }
   expect clearing(before).is_empty()
 }
