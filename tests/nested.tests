@@ -7,7 +7,7 @@ import fnv
 import random { Rng }
 import type_parts { Optional }
 import ./samples { lines, outcome }
-import ./shuffles { rearranged, staying }
+import ./models/one_list { rearranged, staying }
 
 data Layer { digest: Text?, files: List<Text?>?, env: Map<Text, Text> }
 
