@@ -15,7 +15,7 @@ test kept {
   [3, 4, 2, 0, 1] => [0, 1]
 }
 
-// Tries every choice of items, and ranks those that are in order as the ticket does.
+// Tries every choice of items, and ranks those that are in order as NOTES.md says.
 fn kept_by_trying_all(ranks: [Size]) -> List<Int> {
   all = List.filled_by(ranks.size, at => at)
   choices = List

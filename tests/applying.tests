@@ -1,13 +1,12 @@
-import differ { ApplyError, Comparable, Patchable, apply, compare, compare_matching }
-import ./samples { Manifest, lines, outcome, with_labels, with_layers }
+// Applying all or some of one comparison's changes, and refusing a result that doesn't fit its
+// type.
+
+import differ { Comparable, Patchable, apply, compare, compare_matching }
+import ./samples { Layer, Manifest, lines, matched, outcome, with_labels, with_layers }
 
 test "the changes turn the old manifest into the new one" (a: Manifest, b: Manifest) {
   expect apply(a, compare(a, b)) == b
   expect apply(a, compare(a, b).reversed()) == b
-}
-
-test "one build's changes can follow another's" (a: Manifest, b: Manifest, c: Manifest) {
-  expect apply(a, compare(a, b) + compare(b, c)) == c
 }
 
 test "a chosen change is applied alone" {
@@ -17,32 +16,20 @@ test "a chosen change is applied alone" {
     == with_labels([("a", "1"), ("b", "2"), ("c", "3")])
 }
 
-test "a change doesn't overwrite a value that it didn't see" {
-  changes = compare(with_labels([("a", "1")]), with_labels([("a", "2")]))
-  for other in [with_labels([("a", "3")]), with_labels([]), Manifest {}] {
-    expect outcome(other, changes)
-      == `can't apply the changes at labels["a"]: the manifest doesn't have the change's old value there`
+test "an item that lacks the field is left where it is" {
+  a: Layer? = Layer { digest: "a" }
+  b: Layer? = Layer { digest: "b" }
+  found = compare_matching([a, b].list(), [b, a].list(), _ => :by_field("digest"))
+  expect apply([a, none, b].list(), found) == [b, a, none]
+}
+
+test "a call for each change of one comparison can reorder layers, as README.md warns" {
+  var manifest = with_layers("base app")
+  for change in matched(manifest, with_layers("base libs conf app")) {
+    manifest = apply(manifest, [change])
   }
 
-  expect apply(3, compare(1, 2)) fails ApplyError { reason: :conflict, .. }
-}
-
-test "a change is refused if what held its value is gone" {
-  changes = compare(with_layers("a"), with_layers("b"))
-  expect apply(with_layers(""), changes) fails ApplyError { reason: :conflict, .. }
-
-  added = compare(with_labels([]), with_labels([("a", "1")]))
-  expect apply(Manifest {}, added) fails ApplyError { reason: :conflict, .. }
-}
-
-test "an empty value isn't taken for the absent one that a change expects" {
-  changes = compare(Manifest {}, Manifest { user: "app" })
-  expect apply(Manifest { user: "" }, changes) fails ApplyError { reason: :conflict, .. }
-}
-
-test "a layer isn't added twice" {
-  changes = compare(with_layers("a"), with_layers("a b"))
-  expect apply(with_layers("a b"), changes) fails ApplyError { reason: :conflict, .. }
+  expect manifest == with_layers("base conf libs app")
 }
 
 test "leaving out a change never moves a layer to another position" {

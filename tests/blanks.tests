@@ -1,5 +1,4 @@
-// Blank fields are left out of a record that's shown whole. The numbered tests are the cases of the
-// ticket that asked for that.
+// Blank fields are left out of a record that's shown whole.
 
 import differ { Matching, apply, compare, compare_matching }
 import ./samples { lines }
@@ -31,39 +30,39 @@ fn report(before: Manifest, after: Manifest, matching: Matching? = none) -> List
   lines(changes)
 }
 
-test "1: an added layer is shown without its blank fields" {
+test "an added layer is shown without its blank fields" {
   (before, after) = (of([base()]), of([base(), app()]))
   expect report(before, after) == [`added layers[1]: (absent) -> Layer { digest: "app", size: 9 }`]
   expect compare(before, after)[0].after == `Layer { digest: "app", size: 9 }`
 }
 
-test "2: zero and a space are shown" {
+test "zero and a space are shown" {
   before = of([base(), Layer { digest: "app", size: 0, urls: some(["u"]), comment: " " }])
   expect report(before, of([base()]), Matching.by_field("digest")) == [
     `removed layers[digest="app"] at 1: Layer { digest: "app", size: 0, urls: ["u"], comment: " " } -> (absent)`,
   ]
 }
 
-test "3: records in a list lose their blank fields, but a map keeps its entries" {
+test "records in a list lose their blank fields, but a map keeps its entries" {
   before = of([base(), Layer { ..app(), notes: Map.of_pairs([("by", "")]) }])
   shown = `[Layer { digest: "base", size: 1 }, Layer { digest: "app", size: 9, notes: {"by": ""} }]`
   expect report(before, of([])) == ["emptied layers: {shown} -> []"]
   expect compare(before, of([]))[0].before == shown
 }
 
-test "4: a list's items, false and a record with no field left are shown" {
+test "a list's items, false and a record with no field left are shown" {
   config = Config { user: none, args: [none, some("")], privileged: false, limits: Limits {} }
   expect report(Manifest {}, Manifest { config }) == [
     `added config: (absent) -> Config { args: [none, ""], privileged: false, limits: Limits {} }`,
   ]
 }
 
-test "5: a change to the field itself shows its blank value" {
+test "a change to the field itself shows its blank value" {
   expect report(of([Layer { ..base(), urls: some(["u"]), comment: "x" }]), of([base()]))
     == [`removed layers[0].urls: ["u"] -> (absent)`, `emptied layers[0].comment: "x" -> ""`]
 }
 
-test "6: an item's path has all of its fields" {
+test "an item's path has all of its fields" {
   expect report(of([base()]), of([base(), app()]), Matching.by_item) == [
     `added layers[Layer { digest: "app", size: 9, urls: none, notes: {}, comment: "" }] at 1: (absent) -> Layer { digest: "app", size: 9 }`,
   ]

@@ -1,7 +1,11 @@
 // One call of `apply` that's given several comparisons' changes does as a call for each would.
 
-import differ { Change, apply, compare, compare_matching }
-import ./samples { Layer, Manifest, lines, matched, outcome, skip_paths, with_layers }
+import differ { ApplyError, Change, apply, compare, compare_matching }
+import random { Rng }
+import ./models/nested { Rules, matches_by_identity }
+import ./models/views { Viewed }
+import ./nested_samples { Drawn, NestedManifest, changes_under, with_drawn_skips }
+import ./samples { Layer, Manifest, lines, matched, outcome, skip_paths, with_layers, with_steps }
 
 fn layer_changes(before: Str, after: Str) -> List<Change> {
   matched(with_layers(before), with_layers(after))
@@ -99,11 +103,80 @@ test "comparisons by position count as one, so the second can fill the first one
     == with_layers("base libs app")
 }
 
-test "a call for each change of one comparison can reorder layers, as README.md warns" {
-  var manifest = with_layers("base app")
-  for change in layer_changes("base app", "base libs conf app") {
-    manifest = apply(manifest, [change])
+test "one build's changes can follow another's" (a: Manifest, b: Manifest, c: Manifest) {
+  expect apply(a, compare(a, b) + compare(b, c)) == c
+}
+
+test "one comparison's changes can follow another's" {
+  (a, b, c) = (with_steps("s"), with_steps("s x"), with_steps("p s y x"))
+  expect apply(a, matched(a, b) + matched(b, c) + compare(c, a) + matched(a, c)) == c
+}
+
+test "a layer isn't added twice by two matching rules' changes" {
+  before = Manifest { ..with_layers("a"), steps: ["a"] }
+  after = Manifest { ..with_layers("a b"), steps: [] }
+  by_digest = matched(before, after, skip_paths(["steps"]))
+  by_position = compare_matching(before, after, list => {
+    if list.ends_with_field("steps") { :by_item } else { :by_position }
+  })
+
+  expect apply(before, by_digest + by_position) fails ApplyError { reason: :conflict, .. }
+}
+
+test "one comparison's changes can follow another's, however each matched its lists" (seed: u64) {
+  var rng = random.new(seed)
+  builds = List.filled_by(4, _ => NestedManifest.drawn(edit rng))
+  changes = [0, 1, 2].flat_map(at => {
+    rules = Rules { skipped: Set(), seed: if rng.below(4) == 0 { none } else { rng.below(1000) } }
+    compare_matching(builds[at], builds[at + 1], list => rules.matching(".{list}"))
+  })
+
+  expect apply(builds[0], changes) == builds[3]
+}
+
+// A comparison with drawn rules, and some or all of its changes, in any order.
+data Comparison { reported: List<Text>, is_by_identity: Bool, taken: List<Change> }
+
+fn Comparison.drawn(before: NestedManifest, after: NestedManifest, edit rng: Rng) -> Comparison {
+  matching = Rules { skipped: Set(), seed: if rng.below(3) == 0 { none } else { rng.below(1000) } }
+  rules = with_drawn_skips(matching, [3, 10, 1000][rng.below(3)], before, after, edit rng)
+  changes = changes_under(rules, before, after)
+
+  one_in = [1, 1, 2, 5][rng.below(4)]
+  var taken = changes.filter(_ => rng.below(one_in) == 0)
+  rng.shuffle(edit taken)
+  Comparison {
+    reported: lines(changes),
+    is_by_identity: matches_by_identity(before.view(), after.view(), "", rules),
+    taken,
+  }
+}
+
+type CallResult = built(NestedManifest) | refused(Text)
+
+fn after_calls(take manifest: NestedManifest, calls: [List<Change>]) -> CallResult {
+  var built = manifest
+  for changes in calls {
+    built = apply(built, changes) catch error { return :refused("{error}") }
   }
 
-  expect manifest == with_layers("base conf libs app")
+  :built(built)
+}
+
+test "one call gives what two calls give, if either comparison matched by identity" (seed: u64) {
+  var rng = random.new(seed)
+  (a, b, c) =
+    (NestedManifest.drawn(edit rng), NestedManifest.drawn(edit rng), NestedManifest.drawn(edit rng))
+  first = Comparison.drawn(a, b, edit rng)
+  reached = apply(a, first.taken) catch _ { copy b }
+
+  for (before, after) in [(copy a, copy b), (copy b, copy c), (reached, c)] {
+    second = Comparison.drawn(before, after, edit rng)
+    may_count_as_one = (not first.is_by_identity and not second.is_by_identity)
+      or (before == a and after == b and first.reported == second.reported)
+    if not may_count_as_one {
+      expect after_calls(a, [first.taken + second.taken])
+        == after_calls(a, [first.taken, second.taken])
+    }
+  }
 }

@@ -1,3 +1,5 @@
+// Absent and empty values stay apart, lists are matched by position, and maps by key.
+
 import differ { compare }
 import ./samples { Layer, Manifest, lines, with_labels, with_layers }
 

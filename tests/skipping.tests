@@ -1,5 +1,13 @@
+// What a skip rule is asked, what it keeps out of the changes, and what applying them leaves.
+
 import differ { ApplyError, Change, FieldPath, apply, compare, compare_matching }
-import ./samples { Layer, Manifest, lines, skip_paths, with_labels, with_layers }
+import random
+import ./models/nested { Rules, paths_that_matter }
+import ./models/views { Viewed }
+import ./nested_samples { Drawn, NestedLayer, NestedManifest }
+import ./samples {
+  Layer, Manifest, lines, matched, skip_paths, with_labels, with_layers, with_steps,
+}
 
 fn paths(changes: [Change]) -> List<Text> { changes.map(change => "{change.kind} {change.path}") }
 
@@ -112,4 +120,63 @@ test "what's cleared is called emptied, and loses its skipped items too" {
 test "clearing what only has skipped items is no change" {
   before = Manifest { entry_point: some(["debug"]), labels: Map.of_pairs([("built", "1")]) }
   expect clearing(before).is_empty()
+}
+
+test "a skipped item is never reported, and causes no moves" {
+  before = with_steps("base debug app")
+  debug = skip_paths([`steps["debug"]`])
+  expect matched(before, with_steps("base app debug"), debug).is_empty()
+
+  added = matched(before, with_steps("base hotfix app"), debug)
+  expect lines(added) == [`added steps["hotfix"] at 1: (absent) -> "hotfix"`]
+  expect apply(before, added) == with_steps("base hotfix debug app")
+
+  for emptied in [matched(before, with_steps(""), debug), matched(before, with_steps(""))] {
+    expect lines(emptied) == [`emptied steps: ["base", "debug", "app"] -> []`]
+    expect apply(before, emptied) == with_steps("")
+  }
+}
+
+test "a skip rule can read an item's identity and occurrence" {
+  found = matched(with_steps(""), with_steps("pad app pad app"), path => {
+    path.steps.last() is some(:item(item)) and item.identity == :text("pad") and item.occurrence > 1
+  })
+
+  expect found.map(change => "{change.path}") == [`steps["pad"]`, `steps["app"]`, `steps["app"#2]`]
+}
+
+test "skipping the field doesn't affect matching" {
+  found = matched(with_layers("a b"), with_layers("b a"), path => path.ends_with_field("digest"))
+  expect lines(found) == [`moved layers[digest="b"]: 1 -> 0`]
+}
+
+test "a moved item keeps the old values of its skipped fields" {
+  before = with_layers("a b c")
+  found =
+    matched(before, with_layers("c a b", created: 2), path => { path.ends_with_field("created") })
+
+  expect apply(before, found) == with_layers("c a b")
+}
+
+// A path can be as long as a whole item or key, so asking about all that's inside one is quadratic.
+test "the skip rule is only asked about paths that matter, however much is the same" (seed: u64) {
+  var rng = random.new(seed)
+  before = NestedManifest.drawn(edit rng)
+  after = NestedManifest {
+    ..NestedManifest.drawn(edit rng),
+    layers: before.layers + List<NestedLayer>.drawn(edit rng),
+    labels: before.labels,
+  }
+
+  rules = Rules { skipped: Set(), seed: rng.below(1000) }
+  that_matter = Set.of(paths_that_matter(before.view(), after.view(), "", rules))
+  _ = compare_matching(
+    before,
+    after,
+    list => rules.matching(".{list}"),
+    path => {
+      if not that_matter.has(".{path}") { panic("it was asked about {path}") }
+      false
+    },
+  )
 }
