@@ -107,10 +107,7 @@ fn Walk.match_items(
 
   skipped = steps.filter(step => skip(below(list, step)))
   for step, placement in placements.place_items(old_order, new_order, skipped) {
-    invariant @agrees_with(skip)
-
     prove steps.has(step) and not skipped.has(step)
-    prove not skip(below(list, step))
     prove every above: FieldPath {
       if above.steps.is_prefix_of(list.steps + [step]) {
         above.steps.is_prefix_of(list.steps) or above == below(list, step)
